@@ -1,0 +1,45 @@
+// The layout of a batch. Numbers are unsigned and little-endian, and nothing is padded.
+//
+//   header      "BID1", the batch's size (4 bytes), and how many records (4), offset tables (4),
+//               fields (2) and templates (1) it has
+//   templates   an entry for each: where its values start (4), its table's index (4), and the
+//               width of its slots (1)
+//   records     the same entry for each, and then its template's number from 1, or 0 for none (1)
+//   tables      for each field, the number of its slot from 1, or 0 if the row doesn't store it.
+//               A number takes 1 byte, or 2 if there are more than 255 fields
+//   rows        for each template and record, its slots from last to first, and then its values
+//
+// A row stores the fields that differ from its template. With no template, those are the fields
+// that are present. A template's entry has no room to name another template.
+//
+// A slot holds twice the offset at which its value ends, plus 1 if the field is absent. A value
+// starts where the one before it ends. Since lengths and absence are in the slots, a table depends
+// only on which fields a row stores, and all rows that store the same fields can share it. Slots
+// run backward from the values so that one position finds both.
+
+pub const magic = "BID1"
+
+// Where the header's numbers are.
+pub const size_at = 4
+pub const record_count_at = 8
+pub const table_count_at = 12
+pub const field_count_at = 16
+pub const template_count_at = 18
+pub const header_size = 19
+
+// Where an entry's numbers are, after the position of its values.
+pub const table_at = 4
+pub const slot_width_at = 8
+pub const template_at = 9
+pub const template_entry_size = 9
+pub const record_entry_size = 10
+
+// The widest slot has 31 bits for an offset.
+pub const max_batch_size = (1 << 31) - 1
+
+// Returns how many bytes an offset table takes for each field.
+pub fn table_width(field_count: u16) -> Int {
+  if field_count <= 255 { 1 } else { 2 }
+}
+
+pub fn table_size(field_count: u16) -> Size { Int(field_count) * table_width(field_count) }

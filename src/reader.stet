@@ -1,0 +1,114 @@
+// Reads fields straight from a batch's bytes, which may come from anyone.
+
+must not panic
+
+import cost
+import ./format
+
+// Why some bytes can't be opened, or a field can't be read.
+pub type ReadError = not_a_batch | wrong_size | damaged | no_such_record(Int) | no_such_field(Int)
+
+ReadError is Shown {
+  fn text(self) -> Text {
+    match self {
+      :not_a_batch => "the bytes don't start with a batch's header"
+      :wrong_size => "the batch is cut short, or has other bytes after it"
+      :damaged => "the batch has an impossible offset or count"
+      :no_such_record(record) => "the batch has no record {record}"
+      :no_such_field(field) => "the batch has no field {field}"
+    }
+  }
+}
+
+// A view of an encoded batch. It borrows the bytes, and so does each value that's read from it.
+pub type Batch {
+  bytes: [u8],
+  pub readonly record_count: u32,
+  pub readonly field_count: u16,
+  pub readonly template_count: u8,
+  pub readonly table_count: u32,
+}
+
+// Reads just the header, so it takes the same time for a batch of any size.
+pub fn Batch.open(bytes: [u8]) -> Batch fails ReadError {
+  claim never allocates
+  claim cost.steps() <= 4
+
+  if bytes.size < format.header_size or not bytes.starts_with(format.magic) { fail :not_a_batch }
+  if bytes.load_le32(format.size_at) != bytes.size { fail :wrong_size }
+  batch = Batch {
+    bytes,
+    record_count: bytes.load_le32(format.record_count_at),
+    field_count: bytes.load_le16(format.field_count_at),
+    template_count: bytes[format.template_count_at],
+    table_count: bytes.load_le32(format.table_count_at),
+  }
+
+  if batch.rows_start() > bytes.size { fail :damaged }
+  batch
+}
+
+// Returns a field's value, or none if it's absent. Records and fields are numbered from 0.
+pub inline fn Batch.get(self, record: Int, field: Int) -> [u8]? fails ReadError {
+  claim never allocates
+  claim cost.steps() <= 0  // A step is one pass of a loop, or 16 bytes copied or compared.
+
+  if not (0 <= record < @record_count) { fail :no_such_record(record) }
+  if not (0 <= field < @field_count) { fail :no_such_field(field) }
+
+  var entry = @records_start() + record * format.record_entry_size
+  var slot = @slot_number(entry, field)
+  if slot == 0 {
+    template = @bytes.get(entry + format.template_at) else fail :damaged
+    if template == 0 { return none }
+    if template > @template_count { fail :damaged }
+    entry = format.header_size + (Int(template) - 1) * format.template_entry_size
+    slot = @slot_number(entry, field)
+    if slot == 0 { return none }
+  }
+
+  @value(entry, slot)
+}
+
+fn Batch.records_start(self) -> Size {
+  format.header_size + Int(@template_count) * format.template_entry_size
+}
+
+fn Batch.table_start(self, index: u32) -> Size {
+  tables_start = @records_start() + Int(@record_count) * format.record_entry_size
+  tables_start + Int(index) * format.table_size(@field_count)
+}
+
+fn Batch.rows_start(self) -> Size { @table_start(@table_count) }
+
+// Looks a field up in the offset table of the row whose entry is at the given position.
+inline fn Batch.slot_number(self, entry: Size, field: Size) -> u16 fails ReadError {
+  index = @bytes.le32(entry + format.table_at) else fail :damaged
+  if index >= @table_count { fail :damaged }
+  start = @table_start(index)
+  if format.table_width(@field_count) == 1 {
+    @bytes.get(start + field) else fail :damaged
+  } else {
+    @bytes.le16(start + 2 * field) else fail :damaged
+  }
+}
+
+inline fn Batch.value(self, entry: Size, slot_number: u16) -> [u8]? fails ReadError {
+  values = Int(@bytes.le32(entry) else fail :damaged)
+  width = Int(@bytes.get(entry + format.slot_width_at) else fail :damaged)
+  at = values - Int(slot_number) * width
+  if not (1 <= width <= 4) or at < @rows_start() { fail :damaged }
+
+  slot = @slot(at, width)
+  if slot & 1 == 1 { return none }
+  start = if slot_number == 1 { 0 } else { @slot(at + width, width) >> 1 }
+  @bytes.slice(values + start, values + (slot >> 1)) else fail :damaged
+}
+
+// Loads the four bytes that end with the slot, so that no width needs a branch of its own.
+inline fn Batch.slot(self, at: Size, width: Int) -> u32 fails ReadError {
+  require 1 <= width <= 4
+
+  word = @bytes.le32(at + width - 4) else fail :damaged
+  word >> (32 - 8 * width)
+}
