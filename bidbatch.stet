@@ -3,7 +3,34 @@
 
 pub module
 
+import ./src/format
+import ./src/plan { Plan }
 import ./src/reader
+import ./src/records { Records }
+import ./src/tables { Tables }
+import ./src/writer
 
 pub type Batch = reader.Batch
 pub type ReadError = reader.ReadError
+pub type BuildError = records.BuildError
+
+// Collects the records of one batch. It keeps its own copy of each different value.
+pub type Builder { records: Records }
+
+pub fn Builder.new(field_count: u16) -> Builder { Builder { records: Records.new(field_count) } }
+
+// Adds a record, given a value for each field in order, or none for one that's absent. A record
+// that's refused changes nothing.
+pub fn Builder.add(edit self, values: [[u8]?]) fails BuildError {
+  claim if fails { identical(self, old self) }
+
+  @records.add(values)
+}
+
+// Returns the records so far as a batch, which `Batch.open` reads.
+pub fn Builder.encode(self) -> List<u8> fails BuildError {
+  var tables = Tables.new()
+  plan = Plan.plain(@records, edit tables)
+  if plan.size > format.max_batch_size { fail :too_large }
+  writer.write(@records, plan)
+}

@@ -43,3 +43,10 @@ pub fn table_width(field_count: u16) -> Int {
 }
 
 pub fn table_size(field_count: u16) -> Size { Int(field_count) * table_width(field_count) }
+
+// Returns the fewest bytes that can hold every slot of a row.
+pub fn slot_width(value_bytes: Size) -> Int { u64(value_bytes).bit_width() / 8 + 1 }
+
+pub fn row_size(slot_count: Size, value_bytes: Size) -> Size {
+  slot_count * slot_width(value_bytes) + value_bytes
+}
