@@ -3,6 +3,7 @@
 
 pub module
 
+import ./src/choose
 import ./src/format
 import ./src/plan { Plan }
 import ./src/reader
@@ -27,10 +28,12 @@ pub fn Builder.add(edit self, values: [[u8]?]) fails BuildError {
   @records.add(values)
 }
 
-// Returns the records so far as a batch, which `Batch.open` reads.
-pub fn Builder.encode(self) -> List<u8> fails BuildError {
+// Returns the records so far as a batch, which `Batch.open` reads. The same records always give the
+// same bytes. Each template that's tried costs one pass over the records.
+pub fn Builder.encode(self, max_templates: u8 = 16) -> List<u8> fails BuildError {
   var tables = Tables.new()
-  plan = Plan.plain(@records, edit tables)
+  plain = Plan.plain(@records, edit tables)
+  plan = choose.add_templates(@records, edit tables, plain, max_templates)
   if plan.size > format.max_batch_size { fail :too_large }
   writer.write(@records, plan)
 }

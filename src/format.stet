@@ -47,6 +47,8 @@ pub fn table_size(field_count: u16) -> Size { Int(field_count) * table_width(fie
 // Returns the fewest bytes that can hold every slot of a row.
 pub fn slot_width(value_bytes: Size) -> Int { u64(value_bytes).bit_width() / 8 + 1 }
 
-pub fn row_size(slot_count: Size, value_bytes: Size) -> Size {
+pub fn row_size(slot_count: u16, value_bytes: Size) -> Size {
+  proved require value_bytes <= 1 << 48
+
   slot_count * slot_width(value_bytes) + value_bytes
 }

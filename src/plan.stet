@@ -4,36 +4,118 @@ import ./format
 import ./records { Cell, Records, value_size }
 import ./tables { TableId, Tables }
 
-// How one record is stored. The size is that of its slots and values.
+// How a record or a template is stored. The size is that of its slots and values.
 pub data Row { size: Size, table: TableId }
 
+// A template is a full copy of the record that it was picked from. It has no template of its own.
+pub data Template { source: Size, row: Row }
+
+// Templates are numbered from 1, and 0 means none.
+pub data Placement { template: u8, row: Row }
+
 pub type Plan {
-  pub readonly rows: List<Row>,
-  pub readonly table_users: List<u32>,  // How many rows use each table, by TableId.
-  pub readonly size: Size,              // Of the whole encoded batch.
+  pub readonly templates: List<Template>,
+  pub readonly placements: List<Placement>,  // One for each record.
+  pub readonly table_users: List<u32>,       // How many rows use each table, by TableId.
+  pub readonly size: Size,                   // Of the whole encoded batch.
 }
 
 // Returns the plan with no templates.
 pub fn Plan.plain(records: Records, edit tables: Tables) -> Plan {
-  rows = List.filled_by(records.count, record => {
-    cells = records.cells_of(record)
-    Row { size: row_size(cells, records.blank()), table: tables.id_for(cells, records.blank()) }
+  placements = List.filled_by(records.count, record => {
+    Placement { template: 0, row: row_of(records.cells_of(record), records.blank(), edit tables) }
   })
 
-  measured(records, tables, rows)
+  measured(records, tables, [], placements)
+}
+
+// Returns this plan with a template made from the given record, and given to the records that seem
+// to gain by it. The result may be larger than this plan.
+pub fn Plan.with_template(self, records: Records, edit tables: Tables, source: Size) -> Plan {
+  require @templates.size < u8.max_value()
+
+  base = records.cells_of(source)
+  template = Template { source, row: row_of(base, records.blank(), edit tables) }
+  moves = @possible_moves(records, edit tables, base)
+
+  // Records that would share a table move together, and only if they save more than it costs.
+  // Each is credited with its share of the table that it leaves.
+  table_size = format.table_size(records.field_count)
+  var savings = List.filled_by(tables.count(), table => {
+    if @uses_table(table) or table == template.row.table { 0 } else { -table_size }
+  })
+
+  for (record, row) in moves {
+    current = @placements[record].row
+    savings[row.table] += current.size - row.size + table_size / @table_users[current.table]
+  }
+
+  var placements = copy @placements
+  for (record, row) in moves {
+    if savings[row.table] > 0 {
+      placements[record] = Placement { template: u8(@templates.size + 1), row }
+    }
+  }
+
+  measured(records, tables, @templates + [template], placements)
+}
+
+// Returns the records that could gain from a new base, each with the row that it would have.
+fn Plan.possible_moves(
+  self,
+  records: Records,
+  edit tables: Tables,
+  base: [Cell],
+) -> List<(Size, Row)> {
+  table_size = format.table_size(records.field_count)
+  var moves = List<(Size, Row)>()
+  for record, placement in @placements {
+    has_own_table = @table_users[placement.row.table] == 1
+    cells = records.cells_of(record)
+    size = row_size(cells, base)
+    if size < placement.row.size + Int(has_own_table) * table_size {
+      moves.push((record, Row { size, table: tables.id_for(cells, base) }))
+    }
+  }
+
+  moves
+}
+
+// A table that was numbered after this plan was made has no users in it.
+fn Plan.uses_table(self, table: Size) -> Bool {
+  table < @table_users.size and @table_users[table] > 0
+}
+
+// Returns the cells that a record with the given template inherits.
+pub fn Plan.base(self, records: Records, template: u8) -> [Cell] {
+  if template == 0 { records.blank() } else { records.cells_of(@templates[template - 1].source) }
 }
 
 // Every plan is made here, so its size is never an estimate or out of date.
-fn measured(records: Records, tables: Tables, take rows: List<Row>) -> Plan {
+fn measured(
+  records: Records,
+  tables: Tables,
+  take templates: List<Template>,
+  take placements: List<Placement>,
+) -> Plan {
   var table_users = List.filled(tables.count(), u32(0))
   var size: Size = format.header_size
-  for row in rows {
-    size += format.record_entry_size + row.size
-    table_users[row.table] += 1
+  for template in templates {
+    size += format.template_entry_size + template.row.size
+    table_users[template.row.table] += 1
+  }
+
+  for placement in placements {
+    size += format.record_entry_size + placement.row.size
+    table_users[placement.row.table] += 1
   }
 
   size += table_users.count(users => users > 0) * format.table_size(records.field_count)
-  Plan { rows, table_users, size }
+  Plan { templates, placements, table_users, size }
+}
+
+fn row_of(cells: [Cell], base: [Cell], edit tables: Tables) -> Row {
+  Row { size: row_size(cells, base), table: tables.id_for(cells, base) }
 }
 
 // Returns the size of a row that stores the cells that differ from its base.
@@ -47,5 +129,5 @@ pub simd fn row_size(cells: [Cell], base: [Cell]) -> Size {
     value_bytes += if differs { value_size(cell) } else { 0 }
   }
 
-  format.row_size(slot_count, value_bytes)
+  format.row_size(u16(slot_count), value_bytes)
 }

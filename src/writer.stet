@@ -10,8 +10,16 @@ pub fn write(records: Records, plan: Plan) -> List<u8> {
 
   var writer = Writer.new(records, plan)
   var entry: Size = format.header_size
-  for record, row in plan.rows {
-    writer.write_row(records, entry, row.table, records.cells_of(record), records.blank())
+  for template in plan.templates {
+    cells = records.cells_of(template.source)
+    writer.write_row(records, entry, template.row.table, cells, records.blank())
+    entry += format.template_entry_size
+  }
+
+  for record, placement in plan.placements {
+    base = plan.base(records, placement.template)
+    writer.write_row(records, entry, placement.row.table, records.cells_of(record), base)
+    writer.output[entry + format.template_at] = placement.template
     entry += format.record_entry_size
   }
 
@@ -29,7 +37,9 @@ type Writer {
 }
 
 fn Writer.new(records: Records, plan: Plan) -> Writer {
-  tables_start = format.header_size + plan.rows.size * format.record_entry_size
+  tables_start = format.header_size
+    + plan.templates.size * format.template_entry_size
+    + records.count * format.record_entry_size
   table_count = plan.table_users.count(users => users > 0)
 
   var output = List<u8>()
@@ -40,6 +50,7 @@ fn Writer.new(records: Records, plan: Plan) -> Writer {
   output.store_le32(format.record_count_at, u32(records.count))
   output.store_le32(format.table_count_at, u32(table_count))
   output.store_le16(format.field_count_at, records.field_count)
+  output[format.template_count_at] = u8(plan.templates.size)
 
   Writer {
     output,

@@ -1,0 +1,93 @@
+import bidbatch { Batch }
+import random
+import ./helpers { Record, builder_of, read_all, record_of }
+import ./layout { expect_layout }
+
+// Encodes records, and checks the rules that hold for every batch.
+fn checked_encode(field_count: Size, records: [Record], max_templates: u8 = 16) -> List<u8> {
+  builder = builder_of(field_count, records)
+  bytes = builder.encode(max_templates)
+  expect read_all(bytes) == records
+  expect_layout(bytes, records)
+
+  template_count = Batch.open(bytes).template_count
+  expect template_count <= max_templates
+  expect bytes.size <= builder.encode(0).size - template_count
+  bytes
+}
+
+test "a field stays absent or empty although its template has a value" {
+  var records = List.filled(8, record_of("news.example/sport/football,300x250,deal-7,-"))
+  records.push(record_of("news.example/sport/football,300x250,-,-"))
+  records.push(record_of("news.example/sport/football,300x250,,-"))
+  records.push(record_of("news.example/sport/football,300x250,a-much-longer-deal,-"))
+  bytes = checked_encode(4, records)
+  batch = Batch.open(bytes)
+  expect batch.get(0, 2) == "deal-7".bytes
+  expect batch.get(8, 2) is none
+  expect batch.get(9, 2) == "".bytes
+
+  // There's a table for the template, one for its copies, and one that the last three share.
+  expect batch.template_count == 1 and batch.table_count == 3
+  expect bytes.size == 19 + 9 + 11 * 10 + 3 * 4 + (3 + 40) + 1 + 1 + (1 + 18)
+}
+
+// Two equal records with one value of n bytes save a row of n + 1. The template costs an entry of 9
+// bytes, and a new table for the records that override nothing.
+test "a template that would only break even isn't added" {
+  field_count = each(1, 20, 100)
+  saving = each(-1, 0, 1, 2)
+  var record: Record = List.filled(field_count, none)
+  record[0] = List.filled(8 + field_count + saving, u8('x'))
+  bytes = checked_encode(field_count, [record, record])
+  expect Batch.open(bytes).template_count == Int(saving > 0)
+  expect bytes.size == checked_encode(field_count, [record, record], 0).size - max(saving, 0)
+}
+
+test "a record doesn't take a template if its new table would cost more than it saves" {
+  padding = ",-".repeat(47)
+  var records = List.filled(5, record_of("a-site-that-many-share.example,300x250,us{padding}"))
+  before = checked_encode(50, records).size
+  records.push(record_of("other.example,728x90,us{padding}"))
+  expect checked_encode(50, records).size == before + 10 + 3 + 21
+}
+
+type FieldCount = Int where 1 <= it <= 70
+type RecordCount = Int where 0 <= it <= 60
+
+// Makes a few families of records, each with changes at random. A change may drop a field.
+fn similar_records(seed: u32, field_count: Size, count: Size) -> List<Record> {
+  var rng = random.new(seed)
+  families =
+    List.filled_by(1 + rng.below(5), _ => List.filled_by(field_count, _ => any_value(edit rng)))
+  change_rate = rng.float() / 2.0
+  List.filled_by(count, _ => {
+    family = families[rng.below(families.size)]
+    family.map(value => if rng.chance(change_rate) { any_value(edit rng) } else { value })
+  })
+}
+
+fn any_value(edit rng: random.Rng) -> List<u8>? {
+  if rng.chance(0.25) { return none }
+  List.filled([0, 1, 4, 5, 20, 130][rng.below(6)], u8(rng.below(3)))
+}
+
+test "batches of similar records keep every rule" (
+  seed: u32,
+  field_count: FieldCount,
+  count: RecordCount,
+  max_templates: u8,
+) {
+  _ = checked_encode(field_count, similar_records(seed, field_count, count), max_templates)
+}
+
+test "templates work with tables of either width" {
+  field_count = each(255, 256, 300)
+  bytes = checked_encode(field_count, similar_records(1, field_count, 20))
+  expect Batch.open(bytes).template_count > 0
+}
+
+test "the same records always give the same bytes" (seed: u32) {
+  records = similar_records(seed, 8, 50)
+  expect builder_of(8, records).encode() == builder_of(8, records).encode()
+}
