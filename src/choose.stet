@@ -1,8 +1,13 @@
 // Decides which records become templates.
 
+import random
+import ./candidates
 import ./plan { Plan }
 import ./records { Records }
 import ./tables { Tables }
+
+// The search ends after this many rounds in a row that add nothing.
+const max_misses = 4
 
 // Adds templates one at a time, and keeps each only if the whole batch gets smaller.
 pub fn add_templates(
@@ -18,10 +23,18 @@ pub fn add_templates(
   claim added == 0 or result.templates.size <= max_templates
 
   var plan = start
-  for source in 0..records.count {
-    if plan.templates.size >= max_templates { break }
+  var rng = random.new(0)  // The seed is fixed so that the same records give the same bytes.
+  var rejected = List<Size>(), misses = 0
+  while plan.templates.size < max_templates and misses < max_misses {
+    misses += 1
+    source = candidates.propose(records, plan, rejected, edit rng) else continue
     trial = plan.with_template(records, edit tables, source)
-    if trial.size < plan.size { plan = trial }
+    if trial.size < plan.size {
+      plan = trial
+      misses = 0
+    } else {
+      rejected.push(source)
+    }
   }
 
   plan

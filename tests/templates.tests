@@ -91,3 +91,59 @@ test "the same records always give the same bytes" (seed: u32) {
   records = similar_records(seed, 8, 50)
   expect builder_of(8, records).encode() == builder_of(8, records).encode()
 }
+
+fn request(id: Int, site: Int) -> Record {
+  record_of("{id},https://site-{site}.example/news/today,publisher-{site},300x250")
+}
+
+test "each site gets a template, whether its records are together or interleaved" {
+  site_count = each(1, 4, 16)
+  is_interleaved = each(false, true)
+  records = List.filled_by(800, id => {
+    request(id, if is_interleaved { id % site_count } else { id * site_count / 800 })
+  })
+
+  bytes = checked_encode(4, records)
+  expect Batch.open(bytes).template_count == site_count
+  expect bytes.find_all_bytes("https://").size == site_count
+}
+
+test "the only template goes to the site that saves most" {
+  records = List.filled_by(300, id => request(id, if id < 100 { id / 10 } else { 10 }))
+  expect checked_encode(4, records, 1).find_all_bytes("site-10.").size == 1
+}
+
+test "the format's last template can be used" {
+  records = List.filled_by(3000, id => request(id, id % 300))
+  expect Batch.open(checked_encode(4, records, 255)).template_count == 255
+}
+
+test "records with nothing in common get no template" {
+  records = List.filled_by(100, id => record_of("request-{id},site-{id}"))
+  expect Batch.open(checked_encode(2, records)).template_count == 0
+}
+
+test "one huge record doesn't hide what the rest share" {
+  var records = List.filled_by(200, id => request(id, 0))
+  records[0][0] = List.filled(2_000_000, u8('x'))
+  expect checked_encode(4, records).find_all_bytes("https://").size == 1
+}
+
+test "two large records that are alike are found among many that aren't" {
+  var records = List.filled_by(1000, id => record_of("request-{id},-"))
+  for id in [300, 700] { records[id][1] = List.filled(10_000, u8('x')) }
+  expect Batch.open(checked_encode(2, records)).template_count == 1
+}
+
+// The large family's records all have one table as they are, and would each need their own if they
+// had a template.
+test "a family whose tables cost too much doesn't hide one that pays" {
+  var rng = random.new(1)
+  var records: List<Record> = List.filled_by(200, _ => {
+    List.filled_by(100, field => if field < 40 { some([u8(rng.below(2))]) } else { none })
+  })
+
+  records.append(List.filled(100, record_of("-,".repeat(99) + "a-value-that-is-worth-sharing")))
+  bytes = checked_encode(100, records)
+  expect Batch.open(bytes).template_count == 1 and bytes.find_all_bytes("worth").size == 1
+}
