@@ -32,8 +32,9 @@ pub fn Builder.add(edit self, values: [[u8]?]) fails BuildError {
 // same bytes. Each template that's tried costs one pass over the records.
 pub fn Builder.encode(self, max_templates: u8 = 16) -> List<u8> fails BuildError {
   var tables = Tables.new()
-  plain = Plan.plain(@records, edit tables)
-  plan = choose.add_templates(@records, edit tables, plain, max_templates)
+  var plan = Plan.plain(@records, edit tables)
+  plan = choose.add_templates(@records, edit tables, plan, max_templates)
+  plan = choose.drop_needless_templates(@records, edit tables, plan)
   if plan.size > format.max_batch_size { fail :too_large }
   writer.write(@records, plan)
 }

@@ -39,3 +39,18 @@ pub fn add_templates(
 
   plan
 }
+
+// Later templates can take most of an earlier one's records. This drops each template that the
+// batch is no larger without.
+pub fn drop_needless_templates(records: Records, edit tables: Tables, take start: Plan) -> Plan {
+  claim result.size <= old start.size and result.templates.size <= old start.templates.size
+
+  template_count = start.templates.size
+  var plan = start
+  for index in reverse 0..template_count {
+    trial = plan.without_template(records, edit tables, u8(index + 1))
+    if trial.size <= plan.size { plan = trial }
+  }
+
+  plan
+}

@@ -22,10 +22,8 @@ pub type Plan {
 
 // Returns the plan with no templates.
 pub fn Plan.plain(records: Records, edit tables: Tables) -> Plan {
-  placements = List.filled_by(records.count, record => {
-    Placement { template: 0, row: row_of(records.cells_of(record), records.blank(), edit tables) }
-  })
-
+  placements =
+    List.filled_by(records.count, record => best_placement(records, edit tables, [], record))
   measured(records, tables, [], placements)
 }
 
@@ -35,7 +33,7 @@ pub fn Plan.with_template(self, records: Records, edit tables: Tables, source: S
   require @templates.size < u8.max_value()
 
   base = records.cells_of(source)
-  template = Template { source, row: row_of(base, records.blank(), edit tables) }
+  template = Template { source, row: best_placement(records, edit tables, [], source).row }
   moves = @possible_moves(records, edit tables, base)
 
   // Records that would share a table move together, and only if they save more than it costs.
@@ -81,6 +79,44 @@ fn Plan.possible_moves(
   moves
 }
 
+// Returns this plan without the given template, whose records each take the best one that's left,
+// or none. The result may be larger than this plan.
+pub fn Plan.without_template(self, records: Records, edit tables: Tables, removed: u8) -> Plan {
+  require 1 <= removed <= @templates.size
+
+  var templates = copy @templates
+  _ = templates.remove(removed - 1)
+  var placements = copy @placements
+  for record, edit placement in placements {
+    if placement.template == removed {
+      placement = best_placement(records, edit tables, templates, record)
+    } else if placement.template > removed {
+      placement.template -= 1
+    }
+  }
+
+  measured(records, tables, templates, placements)
+}
+
+// Gives a record whichever template makes its row smallest, or none if none helps.
+fn best_placement(
+  records: Records,
+  edit tables: Tables,
+  templates: [Template],
+  record: Size,
+) -> Placement {
+  cells = records.cells_of(record)
+  var best = u8(0), best_base = records.blank()
+  var best_size = row_size(cells, best_base)
+  for index, template in templates {
+    base = records.cells_of(template.source)
+    size = row_size(cells, base)
+    if size < best_size { (best, best_base, best_size) = (u8(index + 1), base, size) }
+  }
+
+  Placement { template: best, row: Row { size: best_size, table: tables.id_for(cells, best_base) } }
+}
+
 // A table that was numbered after this plan was made has no users in it.
 fn Plan.uses_table(self, table: Size) -> Bool {
   table < @table_users.size and @table_users[table] > 0
@@ -112,10 +148,6 @@ fn measured(
 
   size += table_users.count(users => users > 0) * format.table_size(records.field_count)
   Plan { templates, placements, table_users, size }
-}
-
-fn row_of(cells: [Cell], base: [Cell], edit tables: Tables) -> Row {
-  Row { size: row_size(cells, base), table: tables.id_for(cells, base) }
 }
 
 // Returns the size of a row that stores the cells that differ from its base.
