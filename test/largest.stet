@@ -1,0 +1,36 @@
+// Encodes and reads the largest batch that the format allows, and checks that one more byte is
+// refused. It needs a little over 2 GiB of memory.
+
+import bidbatch { Batch, Builder }
+
+const field_count = 255
+const max_batch_size = (1 << 31) - 1
+
+// What's left after the header, one entry, one table and the widest slots.
+const max_value_bytes = max_batch_size - 19 - 10 - field_count - 4 * field_count
+
+// All but the last field have the same value, so the builder itself stays small.
+fn one_record(repeated: [u8], last: [u8]) -> Builder {
+  var values: List<[u8]?> = List.filled(field_count, some(repeated))
+  values[field_count - 1] = last
+  var builder = Builder.new(field_count)
+  builder.add(values)
+  builder
+}
+
+fn main() {
+  repeated = List.filled_by(max_value_bytes / field_count, at => u8(at % 251))
+  var last = List.filled(max_value_bytes - (field_count - 1) * repeated.size, u8('z'))
+
+  bytes = one_record(repeated, last).encode()
+  if bytes.size != max_batch_size { panic("the batch isn't the largest") }
+  batch = Batch.open(bytes)
+  for field in 0..field_count {
+    expected = if field == field_count - 1 { last[..] } else { repeated[..] }
+    if batch.get(0, field) != expected { panic("field {field} is wrong") }
+  }
+
+  last.push('z')
+  _ = one_record(repeated, last).encode() catch :too_large { return }
+  panic("a batch of 2 GiB wasn't refused")
+}
