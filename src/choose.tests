@@ -28,3 +28,41 @@ test "a template is dropped once later ones have taken its records" {
     expect batch.get(record, 0) == site.bytes and batch.get(record, 1) == rule.bytes
   }
 }
+
+// The plain search: in each round, try every record and keep the best.
+fn size_by_trying_all(held: Records, max_templates: u8) -> Size {
+  var tables = Tables.new()
+  var plan = Plan.plain(held, edit tables)
+  for _ in 0..max_templates {
+    trials = List.filled_by(held.count, source => plan.with_template(held, edit tables, source))
+    best = trials.min_by(trial => trial.size) else break
+    if best.size >= plan.size { break }
+    plan = best
+  }
+
+  plan.size
+}
+
+test "sampling comes within 10% of trying every record" {
+  var rng = random.new(each(0..8))
+  var held = Records.new(12)
+  for id in 0..120 {
+    site = rng.below(1 + rng.below(8))
+    values = List.filled_by(12, field => {
+      match field {
+        0 => "request-{id}"
+        1..=3 => "visitor-{rng.below(1 + rng.below(4))}"
+        else => "site-{site}".repeat(field % 4)
+      }
+    })
+
+    var borrowed = List<[u8]?>()
+    for value in values { borrowed.push(value.bytes) }
+    held.add(borrowed)
+  }
+
+  var tables = Tables.new()
+  var plan = Plan.plain(held, edit tables)
+  plan = add_templates(held, edit tables, plan, 16)
+  expect plan.size * 100 <= size_by_trying_all(held, 16) * 110
+}

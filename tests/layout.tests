@@ -35,12 +35,15 @@ pub fn expect_layout(bytes: [u8], records: [Record]) {
     bases.push(template)
   }
 
+  var used_templates = Set<u8>()
   for index, record in records {
     entry = 19 + 9 * template_count + 10 * index
+    if bytes[entry + 9] > 0 { used_templates.add(bytes[entry + 9]) }
     expect rows.next(entry, bases[bytes[entry + 9]]) == record
   }
 
   expect rows.at == bytes.size and rows.used_tables.size == table_count
+  expect used_templates.size == template_count
 }
 
 type Rows { bytes: [u8], tables: List<List<Int>>, at: Int, used_tables: Set<Int> = Set() }
