@@ -26,6 +26,10 @@ pub fn add_templates(
   var rng = random.new(0)  // The seed is fixed so that the same records give the same bytes.
   var rejected = List<Size>(), misses = 0
   while plan.templates.size < max_templates and misses < max_misses {
+    invariant plan.templates.size >= old start.templates.size
+    invariant plan.size + plan.templates.size <= old start.size + old start.templates.size
+    decreases (plan.size, max_misses - misses)
+
     misses += 1
     source = candidates.propose(records, plan, rejected, edit rng) else continue
     trial = plan.with_template(records, edit tables, source)

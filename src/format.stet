@@ -45,7 +45,11 @@ pub fn table_width(field_count: u16) -> Int {
 pub fn table_size(field_count: u16) -> Size { Int(field_count) * table_width(field_count) }
 
 // Returns the fewest bytes that can hold every slot of a row.
-pub fn slot_width(value_bytes: Size) -> Int { u64(value_bytes).bit_width() / 8 + 1 }
+pub fn slot_width(value_bytes: Size) -> Int {
+  claim 2 * value_bytes + 1 < 1 << (8 * result)
+
+  u64(value_bytes).bit_width() / 8 + 1
+}
 
 pub fn row_size(slot_count: u16, value_bytes: Size) -> Size {
   proved require value_bytes <= 1 << 48

@@ -31,6 +31,7 @@ pub fn Plan.plain(records: Records, edit tables: Tables) -> Plan {
 // to gain by it. The result may be larger than this plan.
 pub fn Plan.with_template(self, records: Records, edit tables: Tables, source: Size) -> Plan {
   require @templates.size < u8.max_value()
+  claim result.templates.size == @templates.size + 1
 
   base = records.cells_of(source)
   template = Template { source, row: best_placement(records, edit tables, [], source).row }
