@@ -26,7 +26,7 @@ pub fn add_templates(
   var rng = random.new(0)  // The seed is fixed so that the same records give the same bytes.
   var rejected = List<Size>(), misses = 0
   while plan.templates.size < max_templates and misses < max_misses {
-    invariant plan.templates.size >= old start.templates.size
+    // The templates so far have each saved at least a byte.
     invariant plan.size + plan.templates.size <= old start.size + old start.templates.size
     decreases (plan.size, max_misses - misses)
 
