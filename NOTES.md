@@ -13,4 +13,5 @@
 6. No batch, however damaged, can crash my bidder.
 
 ## Other rules
-- Asking for a record or a field that the batch doesn't have is a failure, and doesn't read as absent.
+- The same records, with the same limit on templates, always encode to the same bytes.
+- Encoding leaves the builder as it was, so more records can be added and the whole batch encoded again.
