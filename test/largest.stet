@@ -1,5 +1,5 @@
 // Encodes and reads the largest batch that the format allows, and checks that one more byte is
-// refused. It needs a little over 2 GiB of memory.
+// refused, as is a value of that size. It needs a little over 2 GiB of memory.
 
 import bidbatch { Batch, Builder }
 
@@ -18,7 +18,19 @@ fn one_record(repeated: [u8], last: [u8]) -> Builder {
   builder
 }
 
-fn main() {
+fn check_value_limit() {
+  var builder = Builder.new(2)
+  before = builder.encode()
+  too_long = List.filled(max_batch_size + 1, u8(0))
+  builder.add(["fits in a batch", too_long[..]]) catch :too_large {
+    if builder.encode() != before { panic("a refused record changed the builder") }
+    return
+  }
+
+  panic("a value of 2 GiB wasn't refused")
+}
+
+fn check_batch_limit() {
   repeated = List.filled_by(max_value_bytes / field_count, at => u8(at % 251))
   var last = List.filled(max_value_bytes - (field_count - 1) * repeated.size, u8('z'))
 
@@ -33,4 +45,9 @@ fn main() {
   last.push('z')
   _ = one_record(repeated, last).encode() catch :too_large { return }
   panic("a batch of 2 GiB wasn't refused")
+}
+
+fn main() {
+  check_value_limit()
+  check_batch_limit()
 }

@@ -113,6 +113,12 @@ test "the only template goes to the site that saves most" {
   expect checked_encode(4, records, 1).find_all_bytes("site-10.").size == 1
 }
 
+test "there are at most 16 templates unless the caller allows more" {
+  builder = builder_of(4, List.filled_by(400, id => request(id, id % 20)))
+  expect Batch.open(builder.encode()).template_count == 16
+  expect Batch.open(builder.encode(17)).template_count == 17
+}
+
 test "the format's last template can be used" {
   records = List.filled_by(3000, id => request(id, id % 300))
   expect Batch.open(checked_encode(4, records, 255)).template_count == 255
