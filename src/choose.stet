@@ -45,16 +45,22 @@ pub fn add_templates(
 }
 
 // Later templates can take most of an earlier one's records. This drops each template that the
-// batch is no larger without.
+// batch is no larger without. A drop moves records and so changes which tables exist, which can
+// make a template needless that was worth keeping before. So it goes on until a whole pass drops
+// none.
 pub fn drop_needless_templates(records: Records, edit tables: Tables, take start: Plan) -> Plan {
   claim result.size <= old start.size and result.templates.size <= old start.templates.size
 
-  template_count = start.templates.size
   var plan = start
-  for index in reverse 0..template_count {
-    trial = plan.without_template(records, edit tables, u8(index + 1))
-    if trial.size <= plan.size { plan = trial }
-  }
+  loop {
+    decreases plan.templates.size
 
-  plan
+    template_count = plan.templates.size
+    for index in reverse 0..template_count {
+      trial = plan.without_template(records, edit tables, u8(index + 1))
+      if trial.size <= plan.size { plan = trial }
+    }
+
+    if plan.templates.size == template_count { return plan }
+  }
 }

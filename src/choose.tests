@@ -29,6 +29,21 @@ test "a template is dropped once later ones have taken its records" {
   }
 }
 
+// Two equal records with one value of n bytes save a row of n + 1. The template costs an entry of 9
+// bytes, and a table of 1.
+test "a template that only breaks even is dropped" {
+  saving = each(-1, 0, 1)
+  value = "x".repeat(9 + saving)
+  var held = Records.new(1)
+  for _ in 0..2 { held.add([value.bytes]) }
+
+  var tables = Tables.new()
+  plain = Plan.plain(held, edit tables)
+  plan = plain.with_template(held, edit tables, 0)
+  expect plan.size == plain.size - saving
+  expect drop_needless_templates(held, edit tables, plan).templates.size == Int(saving > 0)
+}
+
 // The plain search: in each round, try every record and keep the best.
 fn size_by_trying_all(held: Records, max_templates: u8) -> Size {
   var tables = Tables.new()

@@ -2,6 +2,7 @@
 // checks how a batch is laid out as well as what it holds.
 
 import ./helpers { Record }
+import ./sizes { batch_size, expect_templates_pay }
 
 fn number(bytes: [u8], at: Int, width: Int) -> Int {
   var total = 0
@@ -35,15 +36,17 @@ pub fn expect_layout(bytes: [u8], records: [Record]) {
     bases.push(template)
   }
 
-  var used_templates = Set<u8>()
+  var choices = List<Int>()
   for index, record in records {
     entry = 19 + 9 * template_count + 10 * index
-    if bytes[entry + 9] > 0 { used_templates.add(bytes[entry + 9]) }
+    choices.push(bytes[entry + 9])
     expect rows.next(entry, bases[bytes[entry + 9]]) == record
   }
 
   expect rows.at == bytes.size and rows.used_tables.size == table_count
-  expect used_templates.size == template_count
+  for template in 1..=template_count { expect choices.has(template) }
+  expect bytes.size == batch_size(records, bases, choices)
+  expect_templates_pay(records, bases, choices)
 }
 
 type Rows { bytes: [u8], tables: List<List<Int>>, at: Int, used_tables: Set<Int> = Set() }

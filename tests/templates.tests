@@ -52,6 +52,28 @@ test "a record doesn't take a template if its new table would cost more than it 
   expect checked_encode(50, records).size == before + 10 + 3 + 21
 }
 
+// Makes records from a text such as "a8 b3 | a8 c2", where a8 is eight bytes of "a". Any other
+// fields are absent.
+fn records_of_runs(field_count: Size, text: Str) -> List<Record> {
+  text.split('|').map(line => {
+    var record: Record = line.words().map(run => {
+      some(List.filled(run[1..].to_int() else panic("a run has a size"), run[0]))
+    })
+
+    record.grow_to(field_count, none)
+    record
+  })
+}
+
+test "a template is dropped if dropping another has made it needless" {
+  records = records_of_runs(3, """
+    a8 a50 b30 | b15 b30 a50 | a8 b30 c50 | a8 a50 b30 | b15 a50 b30 | b15 c3 a50 |
+    b15 a50 c50 | a8 a50 a50 | a8 c3 c50 | a8 c3 c50 | a8 b30 c50 | b15 a50 a50
+    """)
+  bytes = checked_encode(3, records)
+  expect bytes.size == 598 and Batch.open(bytes).template_count == 2
+}
+
 type FieldCount = Int where 1 <= it <= 70
 type RecordCount = Int where 0 <= it <= 60
 
