@@ -57,10 +57,28 @@ pub fn drop_needless_templates(records: Records, edit tables: Tables, take start
 
     template_count = plan.templates.size
     for index in reverse 0..template_count {
-      trial = plan.without_template(records, edit tables, u8(index + 1))
-      if trial.size <= plan.size { plan = trial }
+      plan = try_dropping(records, edit tables, plan, u8(index + 1)) else continue
     }
 
     if plan.templates.size == template_count { return plan }
   }
+}
+
+// Returns a plan that's no larger without the given template, if it finds one.
+fn try_dropping(records: Records, edit tables: Tables, plan: Plan, template: u8) -> Plan? {
+  claim if result is some(rest) {
+    rest.size <= plan.size and rest.templates.size == plan.templates.size - 1
+  }
+
+  closest = plan.without_template(records, edit tables, template, none)
+  if closest.size <= plan.size { return closest }
+
+  // No other choice has smaller rows, so it can only gain by needing fewer tables.
+  if closest.size - closest.tables_only_for(records, plan, template) > plan.size { return none }
+  for heir in 0..plan.templates.size {
+    trial = plan.without_template(records, edit tables, template, u8(heir))
+    if trial.size <= plan.size { return trial }
+  }
+
+  none
 }

@@ -22,8 +22,7 @@ pub type Plan {
 
 // Returns the plan with no templates.
 pub fn Plan.plain(records: Records, edit tables: Tables) -> Plan {
-  placements =
-    List.filled_by(records.count, record => best_placement(records, edit tables, [], record))
+  placements = List.filled_by(records.count, record => place(records, edit tables, [], record, 0))
   measured(records, tables, [], placements)
 }
 
@@ -34,7 +33,7 @@ pub fn Plan.with_template(self, records: Records, edit tables: Tables, source: S
   claim result.templates.size == @templates.size + 1
 
   base = records.cells_of(source)
-  template = Template { source, row: best_placement(records, edit tables, [], source).row }
+  template = Template { source, row: place(records, edit tables, [], source, 0).row }
   moves = @possible_moves(records, edit tables, base)
 
   // Records that would share a table move together, and only if they save more than it costs.
@@ -80,9 +79,16 @@ fn Plan.possible_moves(
   moves
 }
 
-// Returns this plan without the given template, whose records each take the best one that's left,
-// or none. The result may be larger than this plan.
-pub fn Plan.without_template(self, records: Records, edit tables: Tables, removed: u8) -> Plan {
+// Returns this plan without the given template. Its records all go to the heir, which is numbered
+// among the templates that are left. With no heir, each takes whichever makes its row smallest. The
+// result may be larger than this plan.
+pub fn Plan.without_template(
+  self,
+  records: Records,
+  edit tables: Tables,
+  removed: u8,
+  heir: u8?,
+) -> Plan {
   require 1 <= removed <= @templates.size
 
   var templates = copy @templates
@@ -90,7 +96,8 @@ pub fn Plan.without_template(self, records: Records, edit tables: Tables, remove
   var placements = copy @placements
   for record, edit placement in placements {
     if placement.template == removed {
-      placement = best_placement(records, edit tables, templates, record)
+      template = heir else closest_template(records, templates, record)
+      placement = place(records, edit tables, templates, record, template)
     } else if placement.template > removed {
       placement.template -= 1
     }
@@ -99,23 +106,43 @@ pub fn Plan.without_template(self, records: Records, edit tables: Tables, remove
   measured(records, tables, templates, placements)
 }
 
-// Gives a record whichever template makes its row smallest, or none if none helps.
-fn best_placement(
+// Returns whichever template makes a record's row smallest, or 0 if none helps.
+fn closest_template(records: Records, templates: [Template], record: Size) -> u8 {
+  cells = records.cells_of(record)
+  var best = u8(0), best_size = row_size(cells, records.blank())
+  for index, template in templates {
+    size = row_size(cells, records.cells_of(template.source))
+    if size < best_size { (best, best_size) = (u8(index + 1), size) }
+  }
+
+  best
+}
+
+fn place(
   records: Records,
   edit tables: Tables,
   templates: [Template],
   record: Size,
+  template: u8,
 ) -> Placement {
   cells = records.cells_of(record)
-  var best = u8(0), best_base = records.blank()
-  var best_size = row_size(cells, best_base)
-  for index, template in templates {
-    base = records.cells_of(template.source)
-    size = row_size(cells, base)
-    if size < best_size { (best, best_base, best_size) = (u8(index + 1), base, size) }
+  base = base_of(records, templates, template)
+  Placement {
+    template,
+    row: Row { size: row_size(cells, base), table: tables.id_for(cells, base) },
+  }
+}
+
+// Returns the size of the tables that only serve records which had the given template in an earlier
+// plan.
+pub fn Plan.tables_only_for(self, records: Records, earlier: Plan, template: u8) -> Int {
+  var other_users = copy @table_users
+  for record, placement in earlier.placements {
+    if placement.template == template { other_users[@placements[record].row.table] -= 1 }
   }
 
-  Placement { template: best, row: Row { size: best_size, table: tables.id_for(cells, best_base) } }
+  count = @table_users.count(users => users > 0) - other_users.count(users => users > 0)
+  count * format.table_size(records.field_count)
 }
 
 // A table that was numbered after this plan was made has no users in it.
@@ -124,8 +151,8 @@ fn Plan.uses_table(self, table: Size) -> Bool {
 }
 
 // Returns the cells that a record with the given template inherits.
-pub fn Plan.base(self, records: Records, template: u8) -> [Cell] {
-  if template == 0 { records.blank() } else { records.cells_of(@templates[template - 1].source) }
+pub fn base_of(records: Records, templates: [Template], template: u8) -> [Cell] {
+  if template == 0 { records.blank() } else { records.cells_of(templates[template - 1].source) }
 }
 
 // Every plan is made here, so its size is never an estimate or out of date.

@@ -1,7 +1,7 @@
 // Turns a plan into the bytes that format.stet describes.
 
 import ./format
-import ./plan { Plan }
+import ./plan { Plan, base_of }
 import ./records { Cell, Records, absent, value_size }
 import ./tables { TableId }
 
@@ -17,7 +17,7 @@ pub fn write(records: Records, plan: Plan) -> List<u8> {
   }
 
   for record, placement in plan.placements {
-    base = plan.base(records, placement.template)
+    base = base_of(records, plan.templates, placement.template)
     writer.write_row(records, entry, placement.row.table, records.cells_of(record), base)
     writer.output[entry + format.template_at] = placement.template
     entry += format.record_entry_size

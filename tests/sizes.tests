@@ -19,18 +19,27 @@ pub fn batch_size(records: [Record], bases: [Record], choices: [Int]) -> Int {
   size + tables.size * field_count * if field_count > 255 { 2 } else { 1 }
 }
 
-// The batch would be larger without any one template, if its records each took their smallest row.
+// The batch would be larger without any one template, whether its records each took their smallest
+// row, or all went to one other template, or to none.
 pub fn expect_templates_pay(records: [Record], bases: [Record], choices: [Int]) {
   size = batch_size(records, bases, choices)
   for dropped in 1..bases.size {
     var rest = copy bases
     _ = rest.remove(dropped)
-    moved = List.filled_by(records.size, index => {
+    closest = List.filled_by(records.size, index => {
       if choices[index] != dropped { return choices[index] - Int(choices[index] > dropped) }
       rest.find_min_by(base => row_size(records[index], base)) else panic("there's always a base")
     })
 
-    expect batch_size(records, rest, moved) > size
+    expect batch_size(records, rest, closest) > size
+
+    // Trying every pair of templates is too slow for the test that has 255.
+    if rest.size > 16 { continue }
+    for heir in 0..rest.size {
+      moved =
+        choices.map(choice => if choice == dropped { heir } else { choice - Int(choice > dropped) })
+      expect batch_size(records, rest, moved) > size
+    }
   }
 }
 

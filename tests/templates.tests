@@ -74,6 +74,25 @@ test "a template is dropped if dropping another has made it needless" {
   expect bytes.size == 598 and Batch.open(bytes).template_count == 2
 }
 
+test "a template is dropped if larger rows would save a table" {
+  records = records_of_runs(22, "b50 c8 | a8 c8 | b50 a8 | a8 a8 | c30 c8 | c30 c8")
+  expect Batch.open(checked_encode(22, records)).template_count == 2
+}
+
+// With so few values, templates overlap, and often only just pay for themselves.
+test "small batches of a few values keep every rule" {
+  field_count = each(3, 24)
+  for seed in 0..500 {
+    var rng = random.new(seed)
+    runs = ["a8", "a50", "b15", "b30", "c3", "c50"]
+    lines = List.filled_by(4 + rng.below(10), _ => {
+      List.filled_by(3, field => runs[field + rng.below(3)]).join(" ")
+    })
+
+    _ = checked_encode(field_count, records_of_runs(field_count, lines.join("|")))
+  }
+}
+
 type FieldCount = Int where 1 <= it <= 70
 type RecordCount = Int where 0 <= it <= 60
 
