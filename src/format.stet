@@ -37,6 +37,11 @@ pub const record_entry_size = 10
 // The widest slot has 31 bits for an offset.
 pub const max_batch_size = (1 << 31) - 1
 
+// Returns where a record's entry is. The tables start where one more record's would be.
+pub fn record_entry(template_count: u8, record: u32) -> Size {
+  header_size + Int(template_count) * template_entry_size + Int(record) * record_entry_size
+}
+
 // Returns how many bytes an offset table takes for each field.
 pub fn table_width(field_count: u16) -> Int {
   if field_count <= 255 { 1 } else { 2 }

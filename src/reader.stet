@@ -3,6 +3,7 @@
 must not panic
 
 import ./format
+import ./layout
 
 // Why some bytes can't be opened, or a field can't be read.
 pub type ReadError = not_a_batch | wrong_size | damaged | no_such_record(Int) | no_such_field(Int)
@@ -27,24 +28,27 @@ pub type Batch {
   pub readonly template_count: u8,
   pub readonly table_count: u32,
 }
+  claim layout.is_batch(@bytes)
+  claim @record_count == layout.record_count(@bytes), @field_count == layout.field_count(@bytes)
+  claim @template_count == layout.template_count(@bytes), @table_count == layout.table_count(@bytes)
 
 // Reads just the header, so it takes the same time for a batch of any size.
 pub fn Batch.open(bytes: [u8]) -> Batch fails ReadError {
   claim never allocates
   claim terminates
+  claim succeeds == layout.is_batch(bytes)
+  claim if succeeds { result.bytes == bytes }
 
   if bytes.size < format.header_size or not bytes.starts_with(format.magic) { fail :not_a_batch }
   if bytes.load_le32(format.size_at) != bytes.size { fail :wrong_size }
-  batch = Batch {
-    bytes,
-    record_count: bytes.load_le32(format.record_count_at),
-    field_count: bytes.load_le16(format.field_count_at),
-    template_count: bytes[format.template_count_at],
-    table_count: bytes.load_le32(format.table_count_at),
-  }
-
-  if batch.rows_start() > bytes.size { fail :damaged }
-  batch
+  record_count = bytes.load_le32(format.record_count_at)
+  field_count = bytes.load_le16(format.field_count_at)
+  template_count = bytes[format.template_count_at]
+  table_count = bytes.load_le32(format.table_count_at)
+  rows_start = format.record_entry(template_count, record_count)
+    + Int(table_count) * format.table_size(field_count)
+  if rows_start > bytes.size { fail :damaged }
+  Batch { bytes, record_count, field_count, template_count, table_count }
 }
 
 // Returns a field's value, or none if it's absent. Records and fields are numbered from 0.
@@ -52,11 +56,16 @@ pub fn Batch.open(bytes: [u8]) -> Batch fails ReadError {
 pub inline fn Batch.get(self, record: Int, field: Int) -> [u8]? fails ReadError {
   claim never allocates
   claim terminates
+  claim succeeds
+    == (0 <= record < @record_count
+      and 0 <= field < @field_count
+      and layout.is_readable(@bytes, record, field))
+  claim if succeeds { result == layout.value(@bytes, record, field) }
 
   if not (0 <= record < @record_count) { fail :no_such_record(record) }
   if not (0 <= field < @field_count) { fail :no_such_field(field) }
 
-  var entry = @records_start() + record * format.record_entry_size
+  var entry = format.record_entry(@template_count, u32(record))
   var slot = @slot_number(entry, field)
   if slot == 0 {
     template = @bytes.get(entry + format.template_at) else fail :damaged
@@ -70,22 +79,24 @@ pub inline fn Batch.get(self, record: Int, field: Int) -> [u8]? fails ReadError 
   @value(entry, slot)
 }
 
-fn Batch.records_start(self) -> Size {
-  format.header_size + Int(@template_count) * format.template_entry_size
-}
-
 fn Batch.table_start(self, index: u32) -> Size {
-  tables_start = @records_start() + Int(@record_count) * format.record_entry_size
-  tables_start + Int(index) * format.table_size(@field_count)
+  claim result == layout.table_start(@bytes, index)
+
+  format.record_entry(@template_count, @record_count) + Int(index) * format.table_size(@field_count)
 }
 
 fn Batch.rows_start(self) -> Size { @table_start(@table_count) }
 
 // Looks a field up in the offset table of the row whose entry is at the given position.
 inline fn Batch.slot_number(self, entry: Size, field: Size) -> u16 fails ReadError {
+  proved require entry + format.template_entry_size <= @bytes.size, field < @field_count
+  claim succeeds == (layout.table_of(@bytes, entry) < @table_count)
+  claim if succeeds { result == layout.slot_number(@bytes, entry, field) }
+
   index = @bytes.le32(entry + format.table_at) else fail :damaged
   if index >= @table_count { fail :damaged }
   start = @table_start(index)
+  proof scaling_keeps_order(index, @table_count, layout.table_size(@field_count))
   if format.table_width(@field_count) == 1 {
     @bytes.get(start + field) else fail :damaged
   } else {
@@ -94,6 +105,15 @@ inline fn Batch.slot_number(self, entry: Size, field: Size) -> u16 fails ReadErr
 }
 
 inline fn Batch.value(self, entry: Size, slot_number: u16) -> [u8]? fails ReadError {
+  spec values_start = layout.values_start(@bytes, entry)
+  spec slot_width = layout.slot_width(@bytes, entry)
+
+  proved require entry + format.template_entry_size <= @bytes.size, slot_number > 0
+  claim succeeds == layout.is_sound_slot(@bytes, values_start, slot_width, slot_number)
+  claim if succeeds {
+    result == layout.slot_value(@bytes, values_start, slot_width, slot_number)
+  }
+
   values = Int(@bytes.le32(entry) else fail :damaged)
   width = Int(@bytes.get(entry + format.slot_width_at) else fail :damaged)
   at = values - Int(slot_number) * width
@@ -108,6 +128,9 @@ inline fn Batch.value(self, entry: Size, slot_number: u16) -> [u8]? fails ReadEr
 // Loads the four bytes that end with the slot, so that no width needs a branch of its own.
 inline fn Batch.slot(self, at: Size, width: Int) -> u32 fails ReadError {
   require 1 <= width <= 4
+  proved require at >= format.header_size
+  claim succeeds == (at + width <= @bytes.size)
+  claim if succeeds { result == layout.number(@bytes, at, width) }
 
   word = @bytes.le32(at + width - 4) else fail :damaged
   word >> (32 - 8 * width)

@@ -1,0 +1,129 @@
+// What a batch's bytes mean, as format.stet describes them. Only claims use these functions. The
+// reader is proved to follow them, and the writer to make bytes that mean what was supplied.
+
+// A byte outside the batch counts as 0, so that every function here has an answer.
+pub spec fn byte(bytes: [u8], at: Int) -> Int {
+  claim 0 <= result < 256
+
+  if 0 <= at < bytes.size { bytes[at] } else { 0 }
+}
+
+// A little-endian number of 1 to 4 bytes.
+pub spec fn number(bytes: [u8], at: Int, width: Int) -> Int {
+  claim 0 <= result < 1 << 32
+
+  byte(bytes, at)
+    + (if width > 1 { 0x100 * byte(bytes, at + 1) } else { 0 })
+    + (if width > 2 { 0x1_0000 * byte(bytes, at + 2) } else { 0 })
+    + (if width > 3 { 0x100_0000 * byte(bytes, at + 3) } else { 0 })
+}
+
+pub spec fn record_count(bytes: [u8]) -> Int { number(bytes, 8, 4) }
+pub spec fn table_count(bytes: [u8]) -> Int { number(bytes, 12, 4) }
+pub spec fn field_count(bytes: [u8]) -> Int { number(bytes, 16, 2) }
+pub spec fn template_count(bytes: [u8]) -> Int { byte(bytes, 18) }
+
+pub spec fn table_size(fields: Int) -> Int {
+  if fields <= 255 { fields } else { 2 * fields }
+}
+
+pub spec fn template_entry(template: Int) -> Int { 19 + 9 * (template - 1) }
+
+pub spec fn record_entry(bytes: [u8], record: Int) -> Int {
+  19 + 9 * template_count(bytes) + 10 * record
+}
+
+pub spec fn table_start(bytes: [u8], table: Int) -> Int {
+  record_entry(bytes, record_count(bytes)) + table * table_size(field_count(bytes))
+}
+
+pub spec fn rows_start(bytes: [u8]) -> Int { table_start(bytes, table_count(bytes)) }
+
+pub spec fn is_batch(bytes: [u8]) -> Bool {
+  bytes.size >= 19
+    and bytes[..4] == "BID1".bytes
+    and number(bytes, 4, 4) == bytes.size
+    and rows_start(bytes) <= bytes.size
+}
+
+pub spec fn template_of(bytes: [u8], record: Int) -> Int {
+  byte(bytes, record_entry(bytes, record) + 9)
+}
+
+// The functions from here on name a row by the position of its entry.
+pub spec fn values_start(bytes: [u8], entry: Int) -> Int { number(bytes, entry, 4) }
+pub spec fn table_of(bytes: [u8], entry: Int) -> Int { number(bytes, entry + 4, 4) }
+pub spec fn slot_width(bytes: [u8], entry: Int) -> Int { byte(bytes, entry + 8) }
+
+pub spec fn table_item(bytes: [u8], start: Int, fields: Int, field: Int) -> Int {
+  if fields <= 255 { byte(bytes, start + field) } else { number(bytes, start + 2 * field, 2) }
+}
+
+// This is 0 if the row doesn't store the field.
+pub spec fn slot_number(bytes: [u8], entry: Int, field: Int) -> Int {
+  table_item(bytes, table_start(bytes, table_of(bytes, entry)), field_count(bytes), field)
+}
+
+// Slots are numbered from 1. Taking slot 0 to be 0 makes the first value start like the others.
+pub spec fn slot(bytes: [u8], values: Int, width: Int, index: Int) -> Int {
+  claim result >= 0
+
+  if index == 0 { 0 } else { number(bytes, values - index * width, width) }
+}
+
+pub spec fn slot_value(bytes: [u8], values: Int, width: Int, index: Int) -> [u8]? {
+  start = values + slot(bytes, values, width, index - 1) / 2
+  end = values + slot(bytes, values, width, index) / 2
+  is_absent = slot(bytes, values, width, index) % 2 == 1
+  if not is_absent and 0 <= start <= end <= bytes.size { bytes[start..end] } else { none }
+}
+
+// The slot is among the rows, and its value is either marked absent or inside the batch.
+pub spec fn is_sound_slot(bytes: [u8], values: Int, width: Int, index: Int) -> Bool {
+  1 <= width <= 4
+    and rows_start(bytes) <= values - index * width <= bytes.size - width
+    and (slot(bytes, values, width, index) % 2 == 1
+      or slot_value(bytes, values, width, index) is not none)
+}
+
+// What a row has for a field by itself, with no help from a template.
+pub spec fn row_value(bytes: [u8], entry: Int, field: Int) -> [u8]? {
+  index = slot_number(bytes, entry, field)
+  if index == 0 { return none }
+  slot_value(bytes, values_start(bytes, entry), slot_width(bytes, entry), index)
+}
+
+pub spec fn is_sound_row(bytes: [u8], entry: Int, field: Int) -> Bool {
+  index = slot_number(bytes, entry, field)
+  table_of(bytes, entry) < table_count(bytes)
+    and (index == 0
+      or is_sound_slot(bytes, values_start(bytes, entry), slot_width(bytes, entry), index))
+}
+
+pub spec fn overrides(bytes: [u8], record: Int, field: Int) -> Bool {
+  slot_number(bytes, record_entry(bytes, record), field) != 0
+}
+
+// Only the template's own row is read, so one template can't lead to another.
+pub spec fn inherited(bytes: [u8], record: Int, field: Int) -> [u8]? {
+  template = template_of(bytes, record)
+  if template == 0 { none } else { row_value(bytes, template_entry(template), field) }
+}
+
+pub spec fn value(bytes: [u8], record: Int, field: Int) -> [u8]? {
+  if overrides(bytes, record, field) {
+    row_value(bytes, record_entry(bytes, record), field)
+  } else {
+    inherited(bytes, record, field)
+  }
+}
+
+// Nothing that's needed to find the field's value is damaged.
+pub spec fn is_readable(bytes: [u8], record: Int, field: Int) -> Bool {
+  template = template_of(bytes, record)
+  is_sound_row(bytes, record_entry(bytes, record), field)
+    and (overrides(bytes, record, field)
+      or template == 0
+      or (template <= template_count(bytes)
+        and is_sound_row(bytes, template_entry(template), field)))
+}
