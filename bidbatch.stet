@@ -33,7 +33,7 @@ pub fn Builder.add(edit self, values: [[u8]?]) fails BuildError {
 pub fn Builder.encode(self, max_templates: u8 = 16) -> List<u8> fails BuildError {
   claim terminates
 
-  var tables = Tables.new()
+  var tables = Tables.new(@records.field_count)
   var plan = Plan.plain(@records, edit tables)
   plan = choose.add_templates(@records, edit tables, plan, max_templates)
   plan = choose.drop_needless_templates(@records, edit tables, plan)

@@ -10,7 +10,7 @@ test "a template is dropped once later ones have taken its records" {
   var held = Records.new(2)
   for (site, rule) in requests { held.add([site, rule]) }
 
-  var tables = Tables.new()
+  var tables = Tables.new(held.field_count)
   var plan = Plan.plain(held, edit tables)
   for source in 0..3 {
     trial = plan.with_template(held, edit tables, source)
@@ -37,7 +37,7 @@ test "a template that only breaks even is dropped" {
   var held = Records.new(1)
   for _ in 0..2 { held.add([value.bytes]) }
 
-  var tables = Tables.new()
+  var tables = Tables.new(held.field_count)
   plain = Plan.plain(held, edit tables)
   plan = plain.with_template(held, edit tables, 0)
   expect plan.size == plain.size - saving
@@ -46,7 +46,7 @@ test "a template that only breaks even is dropped" {
 
 // The plain search: in each round, try every record and keep the best.
 fn size_by_trying_all(held: Records, max_templates: u8) -> Size {
-  var tables = Tables.new()
+  var tables = Tables.new(held.field_count)
   var plan = Plan.plain(held, edit tables)
   for _ in 0..max_templates {
     trials = List.filled_by(held.count, source => plan.with_template(held, edit tables, source))
@@ -76,7 +76,7 @@ test "sampling comes within 10% of trying every record" {
     held.add(borrowed)
   }
 
-  var tables = Tables.new()
+  var tables = Tables.new(held.field_count)
   var plan = Plan.plain(held, edit tables)
   plan = add_templates(held, edit tables, plan, 16)
   expect plan.size * 100 <= size_by_trying_all(held, 16) * 110

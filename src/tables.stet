@@ -5,31 +5,124 @@ import ./records { Cell }
 
 pub type TableId = u32
 
-pub type Tables {
-  field_sets: Map<List<u8>, ()>,  // Each has a bit for each field.
-  scratch: List<u8>,
+// For each field, whether a row stores it.
+pub type FieldSet = List<Bool>
+
+pub spec fn differences(cells: [Cell], base: [Cell]) -> FieldSet {
+  opaque
+
+  claim result.size == cells.size
+  claim every field in 0..min(cells.size, base.size) {
+    result[field] == (cells[field] != base[field])
+  }
+
+  range_list(0, cells.size).map(field => cells.get(field) != base.get(field))
 }
 
-pub fn Tables.new() -> Tables { Tables { field_sets: Map(), scratch: [] } }
+pub type Tables {
+  field_count: u16,
+  ids: Map<List<u8>, ()>,  // Each key has a bit for each field, and its position is its id.
+  scratch: List<u8>,
+  pub readonly field_sets: ProofOnly<List<FieldSet>>,  // By TableId.
+}
+  claim @field_sets.size == @ids.size
+  claim every fields in @field_sets { fields.size == @field_count }
+  claim every id in 0..@ids.size {
+    @ids.key_at(id) == packed(@field_sets[id], word_count(@field_sets[id]))
+  }
 
-pub fn Tables.count(self) -> Size { @field_sets.size }
+pub spec fn are_distinct(field_sets: [FieldSet]) -> Bool {
+  every a in 0..field_sets.size {
+    every b in 0..field_sets.size {
+      if field_sets[a] == field_sets[b] { a == b }
+    }
+  }
+}
+
+pub fn Tables.new(field_count: u16) -> Tables {
+  Tables { field_count, ids: Map(), scratch: [], field_sets: proof_only([]) }
+}
+
+pub fn Tables.count(self) -> Size {
+  claim result == @field_sets.size and are_distinct(@field_sets)
+
+  @ids.size
+}
 
 // Returns the table of a row that stores the cells that differ from its base.
 pub fn Tables.id_for(edit self, cells: [Cell], base: [Cell]) -> TableId {
+  spec fields = differences(cells, base)
+
+  require cells.size == @field_count
+  claim result < @field_sets.size and @field_sets[result] == fields
+  claim (old @field_sets).is_prefix_of(@field_sets)
+
   @scratch.clear()
   append_differences(cells, base, edit @scratch)
-  u32(@field_sets.position_or_insert(@scratch, ()))
+  id = @ids.position_or_insert(@scratch, ())
+  @field_sets = proof_only(if id < @field_sets.size { @field_sets } else { @field_sets + [fields] })
+  proof packing_loses_nothing(@field_sets[id], fields, word_count(fields))
+  u32(id)
 }
 
 simd fn append_differences(cells: [Cell], base: [Cell], edit bits: List<u8>) {
-  require cells.size == base.size
+  spec fields = differences(cells, base)
 
-  for start in 0..cells.size by 64 {
+  require cells.size == base.size
+  claim bits == old bits + packed(fields, word_count(fields))
+
+  for index in 0..cells.size.ceil_div(64) {
+    invariant bits == old bits + packed(fields, index)
+
+    start = 64 * index
     var word = u64(0)
     for bit in 0..min(64, cells.size - start) {
+      invariant word == word_of(fields, start, bit)
+
       word |= if cells[start + bit] != base[start + bit] { u64(1) << bit } else { 0 }
     }
 
     bits.put_le64(word)
+  }
+}
+
+spec fn word_count(fields: FieldSet) -> Int { (fields.size + 63) / 64 }
+
+spec fn word_of(fields: FieldSet, start: Int, count: Int) -> u64 {
+  if not (0 < count <= 64) { return 0 }
+  last = if fields.get(start + count - 1) == true { u64(1) <<% (count - 1) } else { 0 }
+  word_of(fields, start, count - 1) | last
+}
+
+// The first words of a field set's key.
+spec fn packed(fields: FieldSet, words: Int) -> [u8] {
+  claim result.size == 8 * max(words, 0)
+
+  if words <= 0 { return [] }
+  start = 64 * (words - 1)
+  packed(fields, words - 1) + word_of(fields, start, min(64, fields.size - start)).le_bytes()
+}
+
+proof fn word_has_bit(fields: FieldSet, start: Int, count: Int, bit: Int) {
+  require 0 <= count <= 64, 0 <= bit < 64
+  claim ((word_of(fields, start, count) >> bit) & 1 == 1)
+    == (bit < count and fields.get(start + bit) == true)
+
+  if count > 0 { word_has_bit(fields, start, count - 1, bit) }
+}
+
+proof fn packing_loses_nothing(a: FieldSet, b: FieldSet, words: Int) {
+  require a.size == b.size, 0 <= words <= word_count(a), packed(a, words) == packed(b, words)
+  claim every field in 0..min(a.size, 64 * words) { a[field] == b[field] }
+
+  if words == 0 { return }
+  start = 64 * (words - 1)
+  count = min(64, a.size - start)
+  prove packed(a, words - 1) == packed(b, words - 1)
+  packing_loses_nothing(a, b, words - 1)
+  prove word_of(a, start, count) == word_of(b, start, count)
+  prove every field in start..start + count { a[field] == b[field] } by {
+    word_has_bit(a, start, count, field - start)
+    word_has_bit(b, start, count, field - start)
   }
 }
