@@ -2,8 +2,9 @@
 // choose.stet measures the whole batch before it keeps a template.
 
 import random
-import ./plan { Plan, row_size }
+import ./plan { Plan }
 import ./records { Records }
+import ./rows { row_size }
 
 // This is enough to take every record of a batch of up to 16.
 const min_sample_size = 32
@@ -16,6 +17,8 @@ type Sampled { record: Size, size: Size, stands_for: F64 }
 // No credit is given for what a rejected candidate would have saved too. Otherwise a large family
 // whose tables cost too much would use up every trial, and hide a smaller one that pays.
 pub fn propose(records: Records, plan: Plan, rejected: [Size], edit rng: random.Rng) -> Size? {
+  claim if result is some(record) { record < plan.placements.size }
+
   var sample = draw_sample(plan, edit rng)
   for edit member in sample {
     for source in rejected {
@@ -46,6 +49,8 @@ pub fn propose(records: Records, plan: Plan, rejected: [Size], edit rng: random.
 // Half is drawn by size, to find a few large records that are alike. The rest is drawn evenly, so
 // that one huge record can't crowd out the others.
 fn draw_sample(plan: Plan, edit rng: random.Rng) -> List<Sampled> {
+  claim every member in result { member.record < plan.placements.size }
+
   total_size = plan.placements.sum(placement => Int(placement.row.size))
   if total_size == 0 { return [] }
 

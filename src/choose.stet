@@ -2,7 +2,7 @@
 
 import random
 import ./candidates
-import ./plan { Plan }
+import ./plan { Plan, has_grown }
 import ./records { Records }
 import ./tables { Tables }
 
@@ -18,9 +18,13 @@ pub fn add_templates(
 ) -> Plan {
   spec added = result.templates.size - old start.templates.size
 
+  proved require start.is_from(records, tables)
+  claim result.is_from(records, tables)
+
   // Each template saves at least a byte.
   claim added >= 0 and result.size <= old start.size - added
   claim added == 0 or result.templates.size <= max_templates
+  claim if added == 0 { result.size == old start.size }
 
   var plan = start
   var rng = random.new(0)  // The seed is fixed so that the same records give the same bytes.
@@ -28,6 +32,7 @@ pub fn add_templates(
   while plan.templates.size < max_templates and misses < max_misses {
     // The templates so far have each saved at least a byte.
     invariant plan.size + plan.templates.size <= old start.size + old start.templates.size
+    invariant plan.is_from(records, tables)
     decreases (plan.size, max_misses - misses)
 
     misses += 1
@@ -49,14 +54,20 @@ pub fn add_templates(
 // make a template needless that was worth keeping before. So it goes on until a whole pass drops
 // none.
 pub fn drop_needless_templates(records: Records, edit tables: Tables, take start: Plan) -> Plan {
+  proved require start.is_from(records, tables)
+  claim result.is_from(records, tables)
   claim result.size <= old start.size and result.templates.size <= old start.templates.size
+  claim if old start.templates.size == 0 { result.size == old start.size }
 
   var plan = start
   loop {
+    invariant plan.is_from(records, tables)
     decreases plan.templates.size
 
     template_count = plan.templates.size
     for index in reverse 0..template_count {
+      invariant plan.is_from(records, tables)
+
       plan = try_dropping(records, edit tables, plan, u8(index + 1)) else continue
     }
 
@@ -66,8 +77,12 @@ pub fn drop_needless_templates(records: Records, edit tables: Tables, take start
 
 // Returns a plan that's no larger without the given template, if it finds one.
 fn try_dropping(records: Records, edit tables: Tables, plan: Plan, template: u8) -> Plan? {
+  proved require plan.is_from(records, tables), 1 <= template <= plan.templates.size
+  claim has_grown(old tables, tables)
   claim if result is some(rest) {
-    rest.size <= plan.size and rest.templates.size == plan.templates.size - 1
+    rest.is_from(records, tables)
+      and rest.size <= plan.size
+      and rest.templates.size == plan.templates.size - 1
   }
 
   closest = plan.without_template(records, edit tables, template, none)

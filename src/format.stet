@@ -17,6 +17,8 @@
 // only on which fields a row stores, and all rows that store the same fields can share it. Slots
 // run backward from the values so that one position finds both.
 
+import ./layout
+
 pub const magic = "BID1"
 
 // Where the header's numbers are.
@@ -52,6 +54,7 @@ pub fn table_size(field_count: u16) -> Size { Int(field_count) * table_width(fie
 // Returns the fewest bytes that can hold every slot of a row.
 pub fn slot_width(value_bytes: Size) -> Int {
   claim 2 * value_bytes + 1 < 1 << (8 * result)
+  claim result == layout.narrowest_slot(value_bytes)
 
   u64(value_bytes).bit_width() / 8 + 1
 }

@@ -27,6 +27,18 @@ pub spec fn table_size(fields: Int) -> Int {
   if fields <= 255 { fields } else { 2 * fields }
 }
 
+// The width that the writer gives a row's slots. The reader takes any.
+pub spec fn narrowest_slot(value_bytes: Int) -> Int {
+  1
+    + Int(value_bytes >= 1 << 7)
+    + Int(value_bytes >= 1 << 15)
+    + Int(value_bytes >= 1 << 23)
+    + Int(value_bytes >= 1 << 31)
+    + Int(value_bytes >= 1 << 39)
+    + Int(value_bytes >= 1 << 47)
+    + Int(value_bytes >= 1 << 55)
+}
+
 pub spec fn template_entry(template: Int) -> Int { 19 + 9 * (template - 1) }
 
 pub spec fn record_entry(bytes: [u8], record: Int) -> Int {

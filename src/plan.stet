@@ -1,8 +1,10 @@
 // Says how a batch will be laid out, and exactly how many bytes that takes.
 
 import ./format
-import ./records { Cell, Records, value_size }
-import ./tables { TableId, Tables }
+import ./layout
+import ./records { Cell, Records }
+import ./rows { row_size, stored_size }
+import ./tables { FieldSet, TableId, Tables, are_distinct, differences }
 
 // How a record or a template is stored. The size is that of its slots and values.
 pub data Row { size: Size, table: TableId }
@@ -15,14 +17,94 @@ pub data Placement { template: u8, row: Row }
 
 pub type Plan {
   pub readonly templates: List<Template>,
-  pub readonly placements: List<Placement>,  // One for each record.
-  pub readonly table_users: List<u32>,       // How many rows use each table, by TableId.
-  pub readonly size: Size,                   // Of the whole encoded batch.
+  pub readonly placements: List<Placement>,            // One for each record.
+  pub readonly table_users: List<u32>,                 // How many rows use each table, by TableId.
+  pub readonly size: Size,                             // Of the whole encoded batch.
+  pub readonly field_sets: ProofOnly<List<FieldSet>>,  // What each TableId stands for.
+}
+  claim @table_users.size == @field_sets.size and are_distinct(@field_sets)
+  claim every template in @templates { @table_users.get(template.row.table) is some(1..) }
+  claim every placement in @placements { @table_users.get(placement.row.table) is some(1..) }
+
+// The row has the size and the table of one that stores the cells that differ from the base.
+pub spec fn Row.fits(self, field_sets: [FieldSet], cells: [Cell], base: [Cell]) -> Bool {
+  @size == stored_size(cells, base)
+    and @table < field_sets.size
+    and field_sets[@table] == differences(cells, base)
+}
+
+pub spec fn inherited_cells(records: Records, templates: [Template], template: Int) -> [Cell] {
+  records.row(if 1 <= template <= templates.size { templates[template - 1].source } else { -1 })
+}
+
+pub spec fn Placement.fits(
+  self,
+  records: Records,
+  field_sets: [FieldSet],
+  templates: [Template],
+  record: Int,
+) -> Bool {
+  @template <= templates.size
+    and @row.fits(field_sets, records.row(record), inherited_cells(records, templates, @template))
+}
+
+pub spec fn templates_fit(records: Records, field_sets: [FieldSet], templates: [Template]) -> Bool {
+  templates.size <= 255 and every template in templates {
+    template.source < records.count
+      and template.row.fits(field_sets, records.row(template.source), records.row(-1))
+  }
+}
+
+pub spec fn placements_fit(
+  records: Records,
+  field_sets: [FieldSet],
+  templates: [Template],
+  placements: [Placement],
+) -> Bool {
+  every record, placement in placements { placement.fits(records, field_sets, templates, record) }
+}
+
+// Where the rows start, after the header, the entries and the tables that are in use.
+pub spec fn Plan.rows_start(self, records: Records) -> Int {
+  19
+    + 9 * @templates.size
+    + 10 * @placements.size
+    + @table_users.count(users => users > 0) * layout.table_size(records.field_count)
+}
+
+// The plan describes these records, and its size counts every part of their batch.
+pub spec fn Plan.is_for(self, records: Records) -> Bool {
+  @placements.size == records.count
+    and templates_fit(records, @field_sets, @templates)
+    and placements_fit(records, @field_sets, @templates, @placements)
+    and @size
+      == @rows_start(records)
+        + @templates.sum(template => template.row.size)
+        + @placements.sum(placement => placement.row.size)
+}
+
+// The same, and its table ids came from `tables`, which may have numbered more since.
+pub spec fn Plan.is_from(self, records: Records, tables: Tables) -> Bool {
+  @is_for(records) and @field_sets.is_prefix_of(tables.field_sets)
+}
+
+pub spec fn has_grown(before: Tables, after: Tables) -> Bool {
+  before.field_sets.is_prefix_of(after.field_sets)
 }
 
 // Returns the plan with no templates.
 pub fn Plan.plain(records: Records, edit tables: Tables) -> Plan {
-  placements = List.filled_by(records.count, record => place(records, edit tables, [], record, 0))
+  claim result.is_from(records, tables) and result.templates.is_empty()
+
+  var placements = List<Placement>()
+  placements.reserve(records.count)
+  for record in 0..records.count {
+    invariant placements.size == record
+      and placements_fit(records, tables.field_sets, [], placements)
+
+    placements.push(place(records, edit tables, [], record, 0))
+  }
+
   measured(records, tables, [], placements)
 }
 
@@ -30,7 +112,9 @@ pub fn Plan.plain(records: Records, edit tables: Tables) -> Plan {
 // to gain by it. The result may be larger than this plan.
 pub fn Plan.with_template(self, records: Records, edit tables: Tables, source: Size) -> Plan {
   require @templates.size < u8.max_value()
+  proved require @is_from(records, tables), source < records.count
   claim result.templates.size == @templates.size + 1
+  claim result.is_from(records, tables) and has_grown(old tables, tables)
 
   base = records.cells_of(source)
   template = Template { source, row: place(records, edit tables, [], source, 0).row }
@@ -48,14 +132,17 @@ pub fn Plan.with_template(self, records: Records, edit tables: Tables, source: S
     savings[row.table] += current.size - row.size + table_size / @table_users[current.table]
   }
 
+  templates = @templates + [template]
   var placements = copy @placements
   for (record, row) in moves {
+    invariant placements_fit(records, tables.field_sets, templates, placements)
+
     if savings[row.table] > 0 {
       placements[record] = Placement { template: u8(@templates.size + 1), row }
     }
   }
 
-  measured(records, tables, @templates + [template], placements)
+  measured(records, tables, templates, placements)
 }
 
 // Returns the records that could gain from a new base, each with the row that it would have.
@@ -65,9 +152,16 @@ fn Plan.possible_moves(
   edit tables: Tables,
   base: [Cell],
 ) -> List<(Size, Row)> {
+  proved require @placements.size == records.count
+  claim every (record, row) in result { row.fits(tables.field_sets, records.row(record), base) }
+  claim has_grown(old tables, tables)
+
   table_size = format.table_size(records.field_count)
   var moves = List<(Size, Row)>()
   for record, placement in @placements {
+    invariant every move in moves { move.1.fits(tables.field_sets, records.row(move.0), base) }
+    invariant has_grown(old tables, tables)
+
     has_own_table = @table_users[placement.row.table] == 1
     cells = records.cells_of(record)
     size = row_size(cells, base)
@@ -90,11 +184,21 @@ pub fn Plan.without_template(
   heir: u8?,
 ) -> Plan {
   require 1 <= removed <= @templates.size
+  proved require @is_from(records, tables), (heir else 0) < @templates.size
+  claim result.templates.size == @templates.size - 1
+  claim result.is_from(records, tables) and has_grown(old tables, tables)
 
   var templates = copy @templates
   _ = templates.remove(removed - 1)
   var placements = copy @placements
   for record, edit placement in placements {
+    invariant every done in 0..record {
+      placements[done].fits(records, tables.field_sets, templates, done)
+    }
+
+    invariant every left in record..placements.size { placements[left] == @placements[left] }
+    invariant has_grown(old tables, tables)
+
     if placement.template == removed {
       template = heir else closest_template(records, templates, record)
       placement = place(records, edit tables, templates, record, template)
@@ -108,6 +212,8 @@ pub fn Plan.without_template(
 
 // Returns whichever template makes a record's row smallest, or 0 if none helps.
 fn closest_template(records: Records, templates: [Template], record: Size) -> u8 {
+  claim result <= templates.size
+
   cells = records.cells_of(record)
   var best = u8(0), best_size = row_size(cells, records.blank())
   for index, template in templates {
@@ -125,6 +231,11 @@ fn place(
   record: Size,
   template: u8,
 ) -> Placement {
+  proved require record < records.count, template <= templates.size
+  proved require every each in templates { each.source < records.count }
+  claim result.template == template and result.fits(records, tables.field_sets, templates, record)
+  claim has_grown(old tables, tables)
+
   cells = records.cells_of(record)
   base = base_of(records, templates, template)
   Placement {
@@ -152,6 +263,9 @@ fn Plan.uses_table(self, table: Size) -> Bool {
 
 // Returns the cells that a record with the given template inherits.
 pub fn base_of(records: Records, templates: [Template], template: u8) -> [Cell] {
+  proved require every each in templates { each.source < records.count }
+  claim result == inherited_cells(records, templates, template)
+
   if template == 0 { records.blank() } else { records.cells_of(templates[template - 1].source) }
 }
 
@@ -162,6 +276,11 @@ fn measured(
   take templates: List<Template>,
   take placements: List<Placement>,
 ) -> Plan {
+  proved require templates_fit(records, tables.field_sets, templates)
+  proved require placements_fit(records, tables.field_sets, templates, placements)
+  proved require placements.size == records.count
+  claim result.is_from(records, tables) and result.templates == old templates
+
   var table_users = List.filled(tables.count(), u32(0))
   var size: Size = format.header_size
   for template in templates {
@@ -175,19 +294,5 @@ fn measured(
   }
 
   size += table_users.count(users => users > 0) * format.table_size(records.field_count)
-  Plan { templates, placements, table_users, size }
-}
-
-// Returns the size of a row that stores the cells that differ from its base.
-pub simd fn row_size(cells: [Cell], base: [Cell]) -> Size {
-  require cells.size == base.size, cells.size <= u16.max_value()
-
-  var slot_count = 0, value_bytes = 0
-  for field, cell in cells {
-    differs = cell != base[field]
-    slot_count += Int(differs)
-    value_bytes += if differs { value_size(cell) } else { 0 }
-  }
-
-  format.row_size(u16(slot_count), value_bytes)
+  Plan { templates, placements, table_users, size, field_sets: tables.field_sets }
 }

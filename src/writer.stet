@@ -7,6 +7,7 @@ import ./tables { TableId }
 
 pub fn write(records: Records, plan: Plan) -> List<u8> {
   require plan.size <= format.max_batch_size
+  proved require plan.is_for(records)
 
   var writer = Writer.new(records, plan)
   var entry: Size = format.header_size
