@@ -7,6 +7,7 @@ import ./records { Cell, value_size }
 // The cells that a row stores, among the first `count` fields.
 pub spec fn stored_cells(cells: [Cell], base: [Cell], count: Int) -> [Cell] {
   claim result.size <= max(count, 0)
+  claim every cell in result { cells.has(cell) }
 
   if not (0 < count <= min(cells.size, base.size)) { return [] }
   before = stored_cells(cells, base, count - 1)

@@ -1,8 +1,10 @@
 // Turns a plan into the bytes that format.stet describes.
 
 import ./format
+import ./parts
 import ./plan { Plan, base_of }
-import ./records { Cell, Records, absent, value_size }
+import ./records { Cell, Records, absent }
+import ./rows { stored_size }
 import ./tables { TableId }
 
 pub fn write(records: Records, plan: Plan) -> List<u8> {
@@ -71,24 +73,11 @@ fn Writer.write_row(
   cells: [Cell],
   base: [Cell],
 ) {
-  // Which cells differ is hard to predict, so they're gathered without a branch.
-  var count: Size = 0
-  for field, cell in cells {
-    @scratch[count] = cell
-    count += Int(cell != base[field])
-  }
+  proved require stored_size(cells, base) <= format.max_batch_size
+  proved require every cell in cells { records.knows(cell) }
 
-  stored = @scratch[..count]
-  width = format.slot_width(stored.sum(cell => Int(value_size(cell))))
-  @output.grow_by(count * width, 0)
-  values = @output.size
-  for index, cell in stored {
-    records.append_value(cell, edit @output)
-    slot = 2 * (@output.size - values) + Int(cell == absent)
-    at = values - (index + 1) * width
-    for byte in 0..width { @output[at + byte] = u8.wrap(slot >> (8 * byte)) }
-  }
-
+  count = parts.gather(cells, base, edit @scratch)
+  (values, width) = parts.append_row(records, @scratch[..count], edit @output)
   table_index = @table_indexes[table] else { @write_table(table, cells, base) }
   @output.store_le32(entry, u32(values))
   @output.store_le32(entry + format.table_at, table_index)
@@ -100,17 +89,7 @@ fn Writer.write_table(edit self, table: TableId, cells: [Cell], base: [Cell]) ->
   field_count = u16(cells.size)
   index = @tables_written
   start = @tables_start + Int(index) * format.table_size(field_count)
-  var slot_number = u16(0)
-  for field, cell in cells {
-    if cell == base[field] { continue }
-    slot_number += 1
-    if format.table_width(field_count) == 1 {
-      @output[start + field] = u8(slot_number)
-    } else {
-      @output.store_le16(start + 2 * field, slot_number)
-    }
-  }
-
+  parts.write_table(cells, base, start, edit @output)
   @table_indexes[table] = index
   @tables_written += 1
   index

@@ -1,0 +1,228 @@
+// Writes the parts of a batch: a row's slots and values, and an offset table.
+
+import ./format
+import ./layout
+import ./records { Cell, Records, absent, value_size }
+import ./rows { stored_cells, values_size, width_of }
+import ./tables { FieldSet, differences }
+
+// Both have the same bytes in a range.
+pub spec fn agree(a: [u8], b: [u8], from: Int, to: Int) -> Bool {
+  0 <= from and to <= a.size and to <= b.size and every at in from..to { a[at] == b[at] }
+}
+
+pub spec fn differ_only_in(a: [u8], b: [u8], from: Int, to: Int) -> Bool {
+  a.size == b.size and agree(a, b, 0, from) and agree(a, b, to, a.size)
+}
+
+// Puts the cells that differ from the base at the start of `stored`, and returns how many there
+// are.
+pub inline fn gather(cells: [Cell], base: [Cell], edit stored: List<Cell>) -> Size {
+  require cells.size == base.size, cells.size == stored.size
+  claim stored.size == cells.size and result <= cells.size
+  claim stored[..result] == stored_cells(cells, base, cells.size)
+
+  // Which cells differ is hard to predict, so they're gathered without a branch.
+  var count: Size = 0
+  for field, cell in cells {
+    invariant count <= field and stored[..count] == stored_cells(cells, base, field)
+
+    stored[count] = cell
+    count += Int(cell != base[field])
+  }
+
+  count
+}
+
+// How many bytes the first values of a row take.
+pub spec fn offset(stored: [Cell], count: Int) -> Int {
+  claim 0 <= result <= values_size(stored)
+
+  if 0 <= count <= stored.size { values_size(stored[..count]) } else { 0 }
+}
+
+pub spec fn slot_for(stored: [Cell], index: Int) -> Int {
+  2 * offset(stored, index + 1) + Int(stored.get(index) == absent)
+}
+
+// The slots and values of these cells are around the position `values`.
+pub spec fn has_cells(
+  bytes: [u8],
+  records: Records,
+  values: Int,
+  width: Int,
+  stored: [Cell],
+) -> Bool {
+  opaque
+
+  1 <= width <= 4 and values + values_size(stored) <= bytes.size and every index in 0..stored.size {
+    layout.slot(bytes, values, width, index + 1) == slot_for(stored, index)
+      and appears_at(bytes, records.bytes_of(stored[index]), values + offset(stored, index))
+  }
+}
+
+// Appends a row, and returns where its values start and how wide its slots are.
+pub inline fn append_row(records: Records, stored: [Cell], edit output: List<u8>) -> (Size, Int) {
+  proved require values_size(stored) <= format.max_batch_size
+  proved require every cell in stored { records.knows(cell) }
+  claim result.1 == width_of(stored) and result.0 == old output.size + stored.size * result.1
+  claim output.size == result.0 + values_size(stored)
+  claim agree(old output, output, 0, old output.size)
+  claim has_cells(output, records, result.0, result.1, stored)
+
+  width = format.slot_width(stored.sum(cell => Int(value_size(cell))))
+  output.grow_by(stored.size * width, 0)
+  values = output.size
+  for index, cell in stored {
+    invariant output.size == values + offset(stored, index)
+    invariant agree(old output, output, 0, old output.size)
+    invariant every done in 0..index {
+      layout.slot(output, values, width, done + 1) == slot_for(stored, done)
+    }
+
+    invariant every done in 0..index {
+      appears_at(output, records.bytes_of(stored[done]), values + offset(stored, done))
+    }
+
+    spec before = output
+    records.append_value(cell, edit output)
+    slot = 2 * (output.size - values) + Int(cell == absent)
+    prove slot == slot_for(stored, index)
+    write_number(slot, values - (index + 1) * width, width, edit output)
+    prove every done in 0..index {
+      layout.slot(output, values, width, done + 1) == slot_for(stored, done)
+    } by {
+      scaling_keeps_order(done + 1, index + 1, width)
+      number_stays(before, output, values - (done + 1) * width, width)
+    }
+  }
+
+  (values, width)
+}
+
+inline fn write_number(number: Int, at: Int, width: Int, edit output: List<u8>) {
+  proved require 1 <= width <= 4, 0 <= number < 1 << (8 * width), 0 <= at <= output.size - width
+  claim layout.number(output, at, width) == number
+  claim differ_only_in(old output, output, at, at + width)
+
+  for byte in 0..width { output[at + byte] = u8.wrap(number >> (8 * byte)) }
+}
+
+// How many of the first fields are stored.
+pub spec fn rank(fields: FieldSet, count: Int) -> Int {
+  claim 0 <= result <= max(count, 0)
+
+  if 0 < count <= fields.size { rank(fields, count - 1) + Int(fields[count - 1]) } else { 0 }
+}
+
+pub spec fn item_for(fields: FieldSet, field: Int) -> Int {
+  if fields.get(field) == true { rank(fields, field + 1) } else { 0 }
+}
+
+pub spec fn has_table(bytes: [u8], start: Int, fields: FieldSet) -> Bool {
+  opaque
+
+  every field in 0..fields.size {
+    layout.table_item(bytes, start, fields.size, field) == item_for(fields, field)
+  }
+}
+
+// Writes the table of a row that stores the cells that differ from its base.
+pub fn write_table(cells: [Cell], base: [Cell], start: Size, edit output: List<u8>) {
+  spec fields = differences(cells, base)
+  spec end = start + layout.table_size(cells.size)
+
+  require cells.size == base.size, cells.size <= u16.max_value()
+  require start + format.table_size(u16(cells.size)) <= output.size
+  claim has_table(output, start, fields) and differ_only_in(old output, output, start, end)
+
+  var slot_count = u16(0)
+  for field, cell in cells {
+    invariant slot_count == rank(fields, field) and differ_only_in(old output, output, start, end)
+    invariant every done in 0..field {
+      layout.table_item(output, start, fields.size, done) == item_for(fields, done)
+    }
+
+    is_stored = cell != base[field]
+    slot_count += u16(is_stored)
+    item = if is_stored { slot_count } else { 0 }
+    if format.table_width(u16(cells.size)) == 1 {
+      output[start + field] = u8(item)
+    } else {
+      output.store_le16(start + 2 * field, item)
+    }
+  }
+}
+
+pub proof fn number_stays(a: [u8], b: [u8], at: Int, width: Int) {
+  require 1 <= width, agree(a, b, at, at + width)
+  claim layout.number(a, at, width) == layout.number(b, at, width)
+}
+
+pub proof fn table_stays(a: [u8], b: [u8], start: Int, fields: FieldSet) {
+  require has_table(a, start, fields), agree(a, b, start, start + layout.table_size(fields.size))
+  claim has_table(b, start, fields)
+}
+
+pub proof fn cells_stay(
+  a: [u8],
+  b: [u8],
+  records: Records,
+  values: Int,
+  width: Int,
+  stored: [Cell],
+) {
+  require has_cells(a, records, values, width, stored)
+  require agree(a, b, values - stored.size * width, a.size)
+  claim has_cells(b, records, values, width, stored)
+
+  unfold has_cells(a, records, values, width, stored)
+  prove every index in 0..stored.size {
+    layout.slot(b, values, width, index + 1) == slot_for(stored, index)
+  } by {
+    scaling_keeps_order(index + 1, stored.size, width)
+    number_stays(a, b, values - (index + 1) * width, width)
+  }
+}
+
+// A slot that was written gives its cell's value.
+pub proof fn slot_reads_back(
+  bytes: [u8],
+  records: Records,
+  values: Int,
+  width: Int,
+  stored: [Cell],
+  index: Int,
+) {
+  require has_cells(bytes, records, values, width, stored), 0 <= index < stored.size
+  require records.knows(stored[index]), layout.rows_start(bytes) <= values - stored.size * width
+  claim layout.slot_value(bytes, values, width, index + 1) == records.value_of(stored[index])
+  claim layout.is_sound_slot(bytes, values, width, index + 1)
+
+  unfold has_cells(bytes, records, values, width, stored)
+  scaling_keeps_order(index + 1, stored.size, width)
+  prove layout.slot(bytes, values, width, index + 1) == slot_for(stored, index)
+  prove if index > 0 {
+    layout.slot(bytes, values, width, index - 1 + 1) == slot_for(stored, index - 1)
+  }
+
+  prove layout.slot(bytes, values, width, index) / 2 == offset(stored, index)
+  prove offset(stored, index + 1) == offset(stored, index) + value_size(stored[index])
+}
+
+// A table's item for a field is the number of the slot that has its cell.
+pub proof fn rank_finds_cell(cells: [Cell], base: [Cell], count: Int) {
+  spec stored = stored_cells(cells, base, count)
+  spec fields = differences(cells, base)
+
+  require cells.size == base.size, 0 <= count <= cells.size
+
+  claim stored.size == rank(fields, count)
+  claim every field in 0..count {
+    if fields[field] {
+      rank(fields, field) < stored.size and stored[rank(fields, field)] == cells[field]
+    }
+  }
+
+  if count > 0 { rank_finds_cell(cells, base, count - 1) }
+}
