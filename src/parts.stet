@@ -1,4 +1,4 @@
-// Writes the parts of a batch: a row's slots and values, and an offset table.
+// Writes the parts of a batch: a row's slots and values, an offset table, and an entry.
 
 import ./format
 import ./layout
@@ -152,6 +152,29 @@ pub fn write_table(cells: [Cell], base: [Cell], start: Size, edit output: List<u
       output.store_le16(start + 2 * field, item)
     }
   }
+}
+
+// Only a record's entry has a template's number.
+pub inline fn write_entry(
+  entry: Size,
+  values: u32,
+  table: u32,
+  width: u8,
+  template: u8?,
+  edit output: List<u8>,
+) {
+  spec end = entry + 9 + Int(template is not none)
+
+  proved require end <= output.size
+  claim layout.values_start(output, entry) == values and layout.table_of(output, entry) == table
+  claim layout.slot_width(output, entry) == width
+  claim if template is some(number) { layout.byte(output, entry + 9) == number }
+  claim differ_only_in(old output, output, entry, end)
+
+  output.store_le32(entry, values)
+  output.store_le32(entry + format.table_at, table)
+  output[entry + format.slot_width_at] = width
+  if template is some(number) { output[entry + format.template_at] = number }
 }
 
 pub proof fn number_stays(a: [u8], b: [u8], at: Int, width: Int) {

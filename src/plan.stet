@@ -22,6 +22,7 @@ pub type Plan {
   pub readonly size: Size,                             // Of the whole encoded batch.
   pub readonly field_sets: ProofOnly<List<FieldSet>>,  // What each TableId stands for.
 }
+  claim @table_users.size <= u32.max_value()
   claim @table_users.size == @field_sets.size and are_distinct(@field_sets)
   claim every template in @templates { @table_users.get(template.row.table) is some(1..) }
   claim every placement in @placements { @table_users.get(placement.row.table) is some(1..) }

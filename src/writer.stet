@@ -1,32 +1,37 @@
 // Turns a plan into the bytes that format.stet describes.
 
+part writer_proof
+
 import ./format
-import ./parts
-import ./plan { Plan, base_of }
+import ./layout
+import ./parts { agree, differ_only_in }
+import ./plan { Placement, Plan, base_of, inherited_cells }
 import ./records { Cell, Records, absent }
-import ./rows { stored_size }
-import ./tables { TableId }
+import ./rows { stored_cells, stored_size }
+import ./tables { TableId, differences }
 
 pub fn write(records: Records, plan: Plan) -> List<u8> {
   require plan.size <= format.max_batch_size
   proved require plan.is_for(records)
+  claim result.size == plan.size and layout.template_count(result) == plan.templates.size
+  claim never panics
 
   var writer = Writer.new(records, plan)
-  var entry: Size = format.header_size
-  for template in plan.templates {
-    cells = records.cells_of(template.source)
-    writer.write_row(records, entry, template.row.table, cells, records.blank())
-    entry += format.template_entry_size
+  for index, template in plan.templates {
+    invariant writer.has_written(records, plan, index)
+
+    writer.write_row(records, plan, index, template.source, Placement {
+      template: 0,
+      row: template.row,
+    })
   }
 
   for record, placement in plan.placements {
-    base = base_of(records, plan.templates, placement.template)
-    writer.write_row(records, entry, placement.row.table, records.cells_of(record), base)
-    writer.output[entry + format.template_at] = placement.template
-    entry += format.record_entry_size
+    invariant writer.has_written(records, plan, plan.templates.size + record)
+
+    writer.write_row(records, plan, plan.templates.size + record, record, placement)
   }
 
-  if writer.output.size != plan.size { panic("the batch isn't the size that was planned") }
   take writer.output
 }
 
@@ -40,9 +45,11 @@ type Writer {
 }
 
 fn Writer.new(records: Records, plan: Plan) -> Writer {
-  tables_start = format.header_size
-    + plan.templates.size * format.template_entry_size
-    + records.count * format.record_entry_size
+  proved require is_writable(records, plan)
+  claim result.has_written(records, plan, 0)
+
+  proof plan_has_room(records, plan)
+  tables_start = format.record_entry(u8(plan.templates.size), u32(records.count))
   table_count = plan.table_users.count(users => users > 0)
 
   var output = List<u8>()
@@ -64,31 +71,53 @@ fn Writer.new(records: Records, plan: Plan) -> Writer {
   }
 }
 
-// Appends the cells that differ from the base, and fills in the entry at the given position.
+// Writes a row with the given record's cells. Rows are numbered from 0, with the templates first.
 fn Writer.write_row(
   edit self,
   records: Records,
-  entry: Size,
-  table: TableId,
-  cells: [Cell],
-  base: [Cell],
+  plan: Plan,
+  row: Size,
+  source: Size,
+  placement: Placement,
 ) {
-  proved require stored_size(cells, base) <= format.max_batch_size
-  proved require every cell in cells { records.knows(cell) }
+  proved require is_writable(records, plan), @has_written(records, plan, row), row < row_count(plan)
+  proved require source == source_at(plan, row), placement == placement_at(plan, row)
+  claim @has_written(records, plan, row + 1)
 
+  proof plan_has_room(records, plan)
+  proof row_is_planned(records, plan, row)
+  cells = records.cells_of(source)
+  base = base_of(records, plan.templates, placement.template)
+  table = placement.row.table
+  table_index = @table_indexes[table] else {
+    spec before = self
+    proof table_has_room(self, records, plan, row, table)
+    index = @write_table(table, cells, base)
+    proof table_was_added(before, self, records, plan, row, table)
+    index
+  }
+
+  spec before = self
   count = parts.gather(cells, base, edit @scratch)
+  proof unfold stored_size(cells, base)
   (values, width) = parts.append_row(records, @scratch[..count], edit @output)
-  table_index = @table_indexes[table] else { @write_table(table, cells, base) }
-  @output.store_le32(entry, u32(values))
-  @output.store_le32(entry + format.table_at, table_index)
-  @output[entry + format.slot_width_at] = u8(width)
+
+  spec appended = @output
+  record = row - plan.templates.size
+  entry = format.header_size
+    + min(row, plan.templates.size) * format.template_entry_size
+    + max(record, 0) * format.record_entry_size
+  template = if record >= 0 { some(placement.template) } else { none }
+  parts.write_entry(entry, u32(values), table_index, u8(width), template, edit @output)
+  proof parts.cells_stay(appended, @output, records, values, width, stored_at(records, plan, row))
+  prove has_row(@output, records, plan, row, table_index)
+  proof row_was_added(before, self, records, plan, row, table_index)
 }
 
 // Writes a table for the first row that uses it, and returns its index in the batch.
 fn Writer.write_table(edit self, table: TableId, cells: [Cell], base: [Cell]) -> u32 {
-  field_count = u16(cells.size)
   index = @tables_written
-  start = @tables_start + Int(index) * format.table_size(field_count)
+  start = @tables_start + Int(index) * format.table_size(u16(cells.size))
   parts.write_table(cells, base, start, edit @output)
   @table_indexes[table] = index
   @tables_written += 1

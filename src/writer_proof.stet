@@ -1,0 +1,274 @@
+// Says what the writer has done after each row, and shows that no write disturbs an earlier one.
+// Nothing here runs.
+
+part of writer
+
+spec fn is_writable(records: Records, plan: Plan) -> Bool {
+  opaque
+
+  plan.is_for(records) and plan.size <= format.max_batch_size
+}
+
+spec fn row_count(plan: Plan) -> Int { plan.templates.size + plan.placements.size }
+spec fn table_count(plan: Plan) -> Int { plan.table_users.count(users => users > 0) }
+
+spec fn source_at(plan: Plan, row: Int) -> Int {
+  if 0 <= row < plan.templates.size {
+    plan.templates[row].source
+  } else {
+    row - plan.templates.size
+  }
+}
+
+spec fn placement_at(plan: Plan, row: Int) -> Placement {
+  require 0 <= row < row_count(plan)
+
+  if row >= plan.templates.size { return plan.placements[row - plan.templates.size] }
+  Placement { template: 0, row: plan.templates[row].row }
+}
+
+spec fn base_at(records: Records, plan: Plan, row: Int) -> [Cell] {
+  require 0 <= row < row_count(plan)
+
+  inherited_cells(records, plan.templates, placement_at(plan, row).template)
+}
+
+spec fn stored_at(records: Records, plan: Plan, row: Int) -> [Cell] {
+  require 0 <= row < row_count(plan)
+
+  stored_cells(records.row(source_at(plan, row)), base_at(records, plan, row), records.field_count)
+}
+
+spec fn entry_at(plan: Plan, row: Int) -> Int { 19 + 9 * row + max(row - plan.templates.size, 0) }
+
+spec fn table_at(records: Records, plan: Plan, index: Int) -> Int {
+  entry_at(plan, row_count(plan)) + index * layout.table_size(records.field_count)
+}
+
+// How many bytes the first rows take.
+spec fn rows_size(plan: Plan, rows: Int) -> Int {
+  opaque
+
+  require 0 <= rows <= row_count(plan)
+  claim result >= 0
+
+  plan.templates[..min(rows, plan.templates.size)].sum(template => template.row.size)
+    + plan.placements[..max(rows - plan.templates.size, 0)].sum(placement => placement.row.size)
+}
+
+spec fn has_header(bytes: [u8], records: Records, plan: Plan) -> Bool {
+  bytes.size >= 19
+    and bytes[..4] == "BID1".bytes
+    and layout.number(bytes, 4, 4) == plan.size
+    and layout.record_count(bytes) == records.count
+    and layout.table_count(bytes) == table_count(plan)
+    and layout.field_count(bytes) == records.field_count
+    and layout.template_count(bytes) == plan.templates.size
+}
+
+spec fn has_row(bytes: [u8], records: Records, plan: Plan, row: Int, table_index: Int) -> Bool {
+  opaque
+
+  require 0 <= row < row_count(plan)
+
+  entry = entry_at(plan, row)
+  (values, width) = (layout.values_start(bytes, entry), layout.slot_width(bytes, entry))
+  stored = stored_at(records, plan, row)
+  layout.table_of(bytes, entry) == table_index
+    and (row < plan.templates.size
+      or layout.byte(bytes, entry + 9) == placement_at(plan, row).template)
+    and plan.rows_start(records) <= values - stored.size * width
+    and parts.has_cells(bytes, records, values, width, stored)
+}
+
+spec fn Writer.has_table(self, records: Records, plan: Plan, table: Int) -> Bool {
+  require 0 <= table < plan.field_sets.size
+
+  if @table_indexes.get(table) is some(some(index)) {
+    plan.table_users[table] > 0
+      and index < @tables_written
+      and plan.field_sets[table].size == records.field_count
+      and parts.has_table(@output, table_at(records, plan, index), plan.field_sets[table])
+  } else {
+    true
+  }
+}
+
+spec fn Writer.has_row(self, records: Records, plan: Plan, row: Int) -> Bool {
+  require 0 <= row < row_count(plan)
+
+  @table_indexes.get(placement_at(plan, row).row.table) is some(some(index))
+    and has_row(@output, records, plan, row, index)
+}
+
+// The output has the header, the first rows with their entries and tables, and room for the rest.
+spec fn Writer.has_written(self, records: Records, plan: Plan, rows: Int) -> Bool {
+  0 <= rows <= row_count(plan)
+    and @scratch.size == records.field_count
+    and @tables_start == entry_at(plan, row_count(plan))
+    and @table_indexes.size == plan.field_sets.size
+    and @tables_written == @table_indexes.count(index => index is not none)
+    and @tables_written <= table_count(plan)
+    and @output.size == plan.rows_start(records) + rows_size(plan, rows)
+    and has_header(@output, records, plan)
+    and (every table in 0..plan.field_sets.size { @has_table(records, plan, table) })
+    and (every row in 0..rows { @has_row(records, plan, row) })
+}
+
+proof fn plan_has_room(records: Records, plan: Plan) {
+  require is_writable(records, plan)
+  claim plan.placements.size == records.count and plan.templates.size <= 255
+  claim every template in plan.templates { template.source < records.count }
+  claim rows_size(plan, 0) == 0
+  claim plan.rows_start(records) + rows_size(plan, row_count(plan)) == plan.size
+  claim entry_at(plan, row_count(plan)) <= plan.rows_start(records),
+    plan.size <= format.max_batch_size
+
+  unfold is_writable(records, plan)
+}
+
+proof fn row_is_planned(records: Records, plan: Plan, row: Int) {
+  spec placement = placement_at(plan, row)
+
+  require is_writable(records, plan), 0 <= row < row_count(plan)
+
+  claim 0 <= source_at(plan, row) < records.count
+  claim placement.fits(records, plan.field_sets, plan.templates, source_at(plan, row))
+  claim rows_size(plan, row + 1) == rows_size(plan, row) + placement.row.size
+  claim rows_size(plan, row + 1) <= rows_size(plan, row_count(plan))
+
+  unfold is_writable(records, plan)
+}
+
+// A table that's in use and isn't written yet has a place before the rows.
+proof fn table_has_room(writer: Writer, records: Records, plan: Plan, rows: Int, table: Int) {
+  require writer.has_written(records, plan, rows), 0 <= table < plan.field_sets.size
+  require plan.table_users[table] > 0, writer.table_indexes[table] is none
+  claim writer.tables_written < table_count(plan)
+  claim table_at(records, plan, writer.tables_written + 1) <= plan.rows_start(records)
+
+  fewer_written(writer.table_indexes, plan.table_users, table, plan.table_users.size)
+  scaling_keeps_order(
+    writer.tables_written,
+    table_count(plan),
+    layout.table_size(records.field_count),
+  )
+}
+
+proof fn fewer_written(indexes: [u32?], table_users: [u32], missing: Int, count: Int) {
+  require indexes.size == table_users.size, 0 <= count <= indexes.size, 0 <= missing < indexes.size
+  require every table in 0..indexes.size { indexes[table] is none or table_users[table] > 0 }
+  require indexes[missing] is none, table_users[missing] > 0
+  claim indexes[..count].count(index => index is not none) + Int(missing < count)
+    <= table_users[..count].count(users => users > 0)
+
+  if count > 0 { fewer_written(indexes, table_users, missing, count - 1) }
+}
+
+proof fn header_stays(a: [u8], b: [u8], records: Records, plan: Plan) {
+  require has_header(a, records, plan), agree(a, b, 0, 19)
+  claim has_header(b, records, plan)
+}
+
+proof fn row_stays(a: [u8], b: [u8], records: Records, plan: Plan, row: Int, table_index: Int) {
+  require 0 <= row < row_count(plan), has_row(a, records, plan, row, table_index)
+  require agree(a, b, entry_at(plan, row), entry_at(plan, row + 1))
+  require agree(a, b, plan.rows_start(records), a.size)
+  claim has_row(b, records, plan, row, table_index)
+
+  unfold has_row(a, records, plan, row, table_index)
+  unfold has_row(b, records, plan, row, table_index)
+  entry = entry_at(plan, row)
+  parts.number_stays(a, b, entry, 4)
+  parts.number_stays(a, b, entry + 4, 4)
+  (values, width) = (layout.values_start(a, entry), layout.slot_width(a, entry))
+  parts.cells_stay(a, b, records, values, width, stored_at(records, plan, row))
+}
+
+proof fn table_was_added(
+  before: Writer,
+  after: Writer,
+  records: Records,
+  plan: Plan,
+  rows: Int,
+  added: Int,
+) {
+  spec start = table_at(records, plan, before.tables_written)
+  spec size = layout.table_size(records.field_count)
+
+  require is_writable(records, plan), before.has_written(records, plan, rows)
+  require 0 <= added < plan.field_sets.size, start + size <= plan.rows_start(records)
+  require plan.table_users[added] > 0, before.table_indexes[added] is none
+  require after.scratch.size == before.scratch.size, after.tables_start == before.tables_start
+  require after.tables_written == before.tables_written + 1
+  require after.table_indexes
+    == before.table_indexes.with_item_at(added, some(before.tables_written))
+  require differ_only_in(before.output, after.output, start, start + size)
+  require parts.has_table(after.output, start, plan.field_sets[added])
+  require plan.field_sets[added].size == records.field_count
+
+  claim after.has_written(records, plan, rows)
+
+  scaling_keeps_order(0, before.tables_written, size)
+  header_stays(before.output, after.output, records, plan)
+  prove every table in 0..plan.field_sets.size { after.has_table(records, plan, table) } by {
+    prove before.has_table(records, plan, table)
+    if before.table_indexes[table] is some(index) {
+      scaling_keeps_order(index, before.tables_written, size)
+      parts.table_stays(
+        before.output,
+        after.output,
+        table_at(records, plan, index),
+        plan.field_sets[table],
+      )
+    }
+  }
+
+  prove every row in 0..rows { after.has_row(records, plan, row) } by {
+    prove before.has_row(records, plan, row)
+    index = before.table_indexes[placement_at(plan, row).row.table] else 0
+    row_stays(before.output, after.output, records, plan, row, index)
+  }
+}
+
+proof fn row_was_added(
+  before: Writer,
+  after: Writer,
+  records: Records,
+  plan: Plan,
+  added: Int,
+  table_index: u32,
+) {
+  require is_writable(records, plan),
+    before.has_written(records, plan, added),
+    added < row_count(plan)
+  require after.scratch.size == before.scratch.size, after.tables_start == before.tables_start
+  require after.tables_written == before.tables_written, after.table_indexes == before.table_indexes
+  require after.output.size == plan.rows_start(records) + rows_size(plan, added + 1)
+  require agree(before.output, after.output, 0, entry_at(plan, added))
+  require agree(before.output, after.output, entry_at(plan, added + 1), before.output.size)
+  require after.table_indexes.get(placement_at(plan, added).row.table) == some(some(table_index))
+  require has_row(after.output, records, plan, added, table_index)
+  claim after.has_written(records, plan, added + 1)
+
+  plan_has_room(records, plan)
+  header_stays(before.output, after.output, records, plan)
+  prove every table in 0..plan.field_sets.size { after.has_table(records, plan, table) } by {
+    prove before.has_table(records, plan, table)
+    if before.table_indexes[table] is some(index) {
+      scaling_keeps_order(index, table_count(plan), layout.table_size(records.field_count))
+      parts.table_stays(
+        before.output,
+        after.output,
+        table_at(records, plan, index),
+        plan.field_sets[table],
+      )
+    }
+  }
+
+  prove every row in 0..added { after.has_row(records, plan, row) } by {
+    prove before.has_row(records, plan, row)
+    index = before.table_indexes[placement_at(plan, row).row.table] else 0
+    row_stays(before.output, after.output, records, plan, row, index)
+  }
+}
