@@ -5,6 +5,7 @@ pub module
 
 import ./src/choose
 import ./src/format
+import ./src/layout
 import ./src/plan { Plan }
 import ./src/reader
 import ./src/records { Records }
@@ -18,12 +19,34 @@ pub type BuildError = records.BuildError
 // Collects the records of one batch. It keeps its own copy of each different value.
 pub type Builder { records: Records }
 
-pub fn Builder.new(field_count: u16) -> Builder { Builder { records: Records.new(field_count) } }
+pub spec fn Builder.field_count(self) -> Int { @records.field_count }
+pub spec fn Builder.record_count(self) -> Int { @records.count }
+
+// What was supplied for a field of a record.
+pub spec fn Builder.value(self, record: Int, field: Int) -> [u8]? { @records.value(record, field) }
+
+pub fn Builder.new(field_count: u16) -> Builder {
+  claim result.field_count() == field_count and result.record_count() == 0
+
+  Builder { records: Records.new(field_count) }
+}
 
 // Adds a record, given a value for each field in order, or none for one that's absent. A record
 // that's refused changes nothing.
 pub fn Builder.add(edit self, values: [[u8]?]) fails BuildError {
   claim if fails { identical(self, old self) }
+  claim succeeds == (old @records).accepts(values)
+  claim @field_count() == (old self).field_count()
+  claim @record_count() == (old self).record_count() + Int(succeeds)
+
+  // The new record has these values, and the earlier ones keep theirs.
+  claim if succeeds {
+    every field, value in values { @value(@record_count() - 1, field) == value }
+  }
+
+  claim every record in 0..(old self).record_count() {
+    every field in 0..@field_count() { @value(record, field) == (old self).value(record, field) }
+  }
 
   @records.add(values)
 }
@@ -32,6 +55,10 @@ pub fn Builder.add(edit self, values: [[u8]?]) fails BuildError {
 // same bytes. Each template that's tried costs one pass over the records.
 pub fn Builder.encode(self, max_templates: u8 = 16) -> List<u8> fails BuildError {
   claim terminates
+  claim if succeeds { writer.holds(result, @records) }
+  claim if succeeds {
+    layout.stores_only_differences(result) and layout.shares_tables(result)
+  }
 
   var tables = Tables.new(@records.field_count)
   var plan = Plan.plain(@records, edit tables)

@@ -139,3 +139,30 @@ pub spec fn is_readable(bytes: [u8], record: Int, field: Int) -> Bool {
       or (template <= template_count(bytes)
         and is_sound_row(bytes, template_entry(template), field)))
 }
+
+// A record stores a field exactly when it differs from its template's. With no template, that's
+// when it's present.
+pub spec fn stores_only_differences(bytes: [u8]) -> Bool {
+  every record in 0..record_count(bytes) {
+    every field in 0..field_count(bytes) {
+      overrides(bytes, record, field)
+        == (value(bytes, record, field) != inherited(bytes, record, field))
+    }
+  }
+}
+
+pub spec fn override_same_fields(bytes: [u8], a: Int, b: Int) -> Bool {
+  every field in 0..field_count(bytes) { overrides(bytes, a, field) == overrides(bytes, b, field) }
+}
+
+pub spec fn have_one_table(bytes: [u8], a: Int, b: Int) -> Bool {
+  table_of(bytes, record_entry(bytes, a)) == table_of(bytes, record_entry(bytes, b))
+}
+
+pub spec fn shares_tables(bytes: [u8]) -> Bool {
+  every a in 0..record_count(bytes) {
+    every b in 0..record_count(bytes) {
+      if override_same_fields(bytes, a, b) { have_one_table(bytes, a, b) }
+    }
+  }
+}

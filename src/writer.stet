@@ -6,14 +6,29 @@ import ./format
 import ./layout
 import ./parts { agree, differ_only_in }
 import ./plan { Placement, Plan, base_of, inherited_cells }
-import ./records { Cell, Records, absent }
+import ./records { Cell, Records, absent, cells_stand_for_values }
 import ./rows { stored_cells, stored_size }
 import ./tables { TableId, differences }
+
+// The bytes are a batch, and each of its fields reads as it was supplied.
+pub spec fn holds(bytes: [u8], records: Records) -> Bool {
+  layout.is_batch(bytes)
+    and layout.record_count(bytes) == records.count
+    and layout.field_count(bytes) == records.field_count
+    and every record in 0..records.count {
+      every field in 0..records.field_count {
+        layout.is_readable(bytes, record, field)
+          and layout.value(bytes, record, field) == records.value(record, field)
+      }
+    }
+}
 
 pub fn write(records: Records, plan: Plan) -> List<u8> {
   require plan.size <= format.max_batch_size
   proved require plan.is_for(records)
   claim result.size == plan.size and layout.template_count(result) == plan.templates.size
+  claim holds(result, records)
+  claim layout.stores_only_differences(result) and layout.shares_tables(result)
   claim never panics
 
   var writer = Writer.new(records, plan)
@@ -32,6 +47,7 @@ pub fn write(records: Records, plan: Plan) -> List<u8> {
     writer.write_row(records, plan, plan.templates.size + record, record, placement)
   }
 
+  proof batch_is_finished(writer, records, plan)
   take writer.output
 }
 

@@ -272,3 +272,144 @@ proof fn row_was_added(
     row_stays(before.output, after.output, records, plan, row, index)
   }
 }
+
+spec fn Writer.is_finished(self, records: Records, plan: Plan) -> Bool {
+  opaque
+
+  is_writable(records, plan) and @has_written(records, plan, row_count(plan))
+}
+
+proof fn header_is_finished(writer: Writer, records: Records, plan: Plan) {
+  require writer.is_finished(records, plan)
+  claim has_header(writer.output, records, plan) and layout.is_batch(writer.output)
+  claim layout.rows_start(writer.output) == plan.rows_start(records)
+  claim is_writable(records, plan) and plan.placements.size == records.count
+
+  unfold writer.is_finished(records, plan)
+  plan_has_room(records, plan)
+}
+
+// A row has the fields that differ from its base, and no others.
+proof fn row_reads_back(writer: Writer, records: Records, plan: Plan, row: Int, field: Int) {
+  spec bytes = writer.output
+  spec entry = entry_at(plan, row)
+  spec cells = records.row(source_at(plan, row))
+  spec base = base_at(records, plan, row)
+
+  require writer.is_finished(records, plan),
+    0 <= row < row_count(plan),
+    0 <= field < records.field_count
+
+  claim layout.is_sound_row(bytes, entry, field)
+  claim (layout.slot_number(bytes, entry, field) != 0) == (cells[field] != base[field])
+  claim if cells[field] != base[field] {
+    layout.row_value(bytes, entry, field) == records.value_of(cells[field])
+  }
+
+  unfold writer.is_finished(records, plan)
+  header_is_finished(writer, records, plan)
+  row_is_planned(records, plan, row)
+  table = placement_at(plan, row).row.table
+  index = writer.table_indexes[table] else 0
+  prove writer.has_row(records, plan, row) and writer.has_table(records, plan, table)
+  unfold has_row(bytes, records, plan, row, index)
+
+  fields = differences(cells, base)
+  prove layout.table_start(bytes, index) == table_at(records, plan, index)
+  unfold parts.has_table(bytes, table_at(records, plan, index), fields)
+  prove layout.slot_number(bytes, entry, field) == parts.item_for(fields, field)
+  if cells[field] != base[field] {
+    parts.rank_finds_cell(cells, base, cells.size)
+    (values, width) = (layout.values_start(bytes, entry), layout.slot_width(bytes, entry))
+    parts.slot_reads_back(
+      bytes,
+      records,
+      values,
+      width,
+      stored_at(records, plan, row),
+      parts.rank(fields, field),
+    )
+  }
+}
+
+proof fn field_reads_back(writer: Writer, records: Records, plan: Plan, record: Int, field: Int) {
+  spec bytes = writer.output
+  spec supplied = records.value(record, field)
+
+  require writer.is_finished(records, plan),
+    0 <= record < records.count,
+    0 <= field < records.field_count
+
+  claim layout.is_readable(bytes, record, field) and layout.value(bytes, record, field) == supplied
+  claim layout.overrides(bytes, record, field)
+    == (supplied != layout.inherited(bytes, record, field))
+
+  header_is_finished(writer, records, plan)
+  row = plan.templates.size + record
+  row_is_planned(records, plan, row)
+  row_reads_back(writer, records, plan, row, field)
+  template = plan.placements[record].template
+  prove layout.template_of(bytes, record) == template by {
+    unfold writer.is_finished(records, plan)
+    prove writer.has_row(records, plan, row)
+  }
+
+  if template > 0 { row_reads_back(writer, records, plan, template - 1, field) }
+  base = base_at(records, plan, row)
+  prove layout.inherited(bytes, record, field) == records.value_of(base[field])
+  cells_stand_for_values(records, records.row(record)[field], base[field])
+}
+
+proof fn table_is_shared(writer: Writer, records: Records, plan: Plan, a: Int, b: Int) {
+  require writer.is_finished(records, plan), 0 <= a < records.count, 0 <= b < records.count
+  require layout.override_same_fields(writer.output, a, b)
+  claim layout.have_one_table(writer.output, a, b)
+
+  header_is_finished(writer, records, plan)
+  (row_a, row_b) = (plan.templates.size + a, plan.templates.size + b)
+  row_is_planned(records, plan, row_a)
+  row_is_planned(records, plan, row_b)
+  fields_a = differences(records.row(a), base_at(records, plan, row_a))
+  fields_b = differences(records.row(b), base_at(records, plan, row_b))
+  prove every field in 0..records.field_count { fields_a[field] == fields_b[field] } by {
+    row_reads_back(writer, records, plan, row_a, field)
+    row_reads_back(writer, records, plan, row_b, field)
+    prove layout.overrides(writer.output, a, field) == layout.overrides(writer.output, b, field)
+  }
+
+  prove fields_a == fields_b
+  prove plan.placements[a].row.table == plan.placements[b].row.table
+  unfold writer.is_finished(records, plan)
+  prove writer.has_row(records, plan, row_a) and writer.has_row(records, plan, row_b)
+}
+
+proof fn batch_is_finished(writer: Writer, records: Records, plan: Plan) {
+  spec bytes = writer.output
+
+  require writer.is_finished(records, plan)
+
+  claim holds(bytes, records)
+    and layout.stores_only_differences(bytes)
+    and layout.shares_tables(bytes)
+
+  header_is_finished(writer, records, plan)
+  prove every record in 0..records.count {
+    every field in 0..records.field_count {
+      supplied = records.value(record, field)
+      layout.is_readable(bytes, record, field)
+        and layout.value(bytes, record, field) == supplied
+        and layout.overrides(bytes, record, field)
+          == (supplied != layout.inherited(bytes, record, field))
+    }
+  } by {
+    field_reads_back(writer, records, plan, record, field)
+  }
+
+  prove every a in 0..records.count {
+    every b in 0..records.count {
+      if layout.override_same_fields(bytes, a, b) { layout.have_one_table(bytes, a, b) }
+    }
+  } by {
+    table_is_shared(writer, records, plan, a, b)
+  }
+}
