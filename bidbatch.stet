@@ -60,10 +60,27 @@ pub fn Builder.encode(self, max_templates: u8 = 16) -> List<u8> fails BuildError
     layout.stores_only_differences(result) and layout.shares_tables(result)
   }
 
+  // Templates never cost space: together they save at least a byte each.
+  claim if succeeds { result.size <= @plain_size() - layout.template_count(result) }
+  claim if succeeds {
+    layout.template_count(result) <= max_templates and result.size < 1 << 31
+  }
+
+  claim if succeeds and max_templates == 0 { result.size == @plain_size() }
+  claim if @plain_size() < 1 << 31 { succeeds }
+
   var tables = Tables.new(@records.field_count)
   var plan = Plan.plain(@records, edit tables)
   plan = choose.add_templates(@records, edit tables, plan, max_templates)
   plan = choose.drop_needless_templates(@records, edit tables, plan)
   if plan.size > format.max_batch_size { fail :too_large }
   writer.write(@records, plan)
+}
+
+// The size of the batch with no templates, for claims.
+fn Builder.plain_size(self) -> Size {
+  claim result <= plan.unshared_size(@records)
+
+  var tables = Tables.new(@records.field_count)
+  Plan.plain(@records, edit tables).size
 }

@@ -30,3 +30,13 @@ pub fn encode_all(field_count: u16, records: [List<[u8]?>], max_templates: u8) -
 
   builder.encode(max_templates)
 }
+
+// Allowing templates never makes a batch too large to encode, and it's at least a byte smaller for
+// each one that it has.
+pub proof fn templates_never_cost_space(builder: Builder, max_templates: u8) {
+  claim if builder.encode(0) returns _ { not (builder.encode(max_templates) fails _) }
+  claim if builder.encode(0) returns plain and builder.encode(max_templates) returns bytes {
+    template_count = Batch.open(bytes).template_count
+    template_count <= max_templates and bytes.size <= plain.size - template_count
+  }
+}

@@ -93,15 +93,25 @@ pub spec fn has_grown(before: Tables, after: Tables) -> Bool {
   before.field_sets.is_prefix_of(after.field_sets)
 }
 
+// What the records would take if each was stored whole, and had a table of its own.
+pub spec fn unshared_size(records: Records) -> Int {
+  19
+    + records.count * (10 + layout.table_size(records.field_count))
+    + range_list(0, records.count).sum(record => stored_size(records.row(record), records.row(-1)))
+}
+
 // Returns the plan with no templates.
 pub fn Plan.plain(records: Records, edit tables: Tables) -> Plan {
   claim result.is_from(records, tables) and result.templates.is_empty()
+  claim result.size <= unshared_size(records)
 
   var placements = List<Placement>()
   placements.reserve(records.count)
   for record in 0..records.count {
     invariant placements.size == record
       and placements_fit(records, tables.field_sets, [], placements)
+    invariant placements.sum(placement => placement.row.size)
+      == range_list(0, record).sum(each => stored_size(records.row(each), records.row(-1)))
 
     placements.push(place(records, edit tables, [], record, 0))
   }
@@ -281,6 +291,8 @@ fn measured(
   proved require placements_fit(records, tables.field_sets, templates, placements)
   proved require placements.size == records.count
   claim result.is_from(records, tables) and result.templates == old templates
+  claim result.placements == old placements
+  claim result.table_users.count(users => users > 0) <= old templates.size + old placements.size
 
   var table_users = List.filled(tables.count(), u32(0))
   var size: Size = format.header_size

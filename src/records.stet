@@ -44,13 +44,13 @@ spec fn is_cell(long_values: LongValues, cell: Cell) -> Bool {
   (size, low) = (value_size(cell), u32.wrap(cell))
   if size == 0 { return cell == absent or cell == empty }
   if size <= max_short_size { return low < 1 << (8 * size) }
-  low < long_values.size and long_values.key_at(low).size == size
+  low < long_values.size and long_values.entry_list()[low].key.size == size
 }
 
 spec fn cell_bytes(long_values: LongValues, cell: Cell) -> [u8] {
   (size, low) = (value_size(cell), u32.wrap(cell))
   if size <= max_short_size { return cell.le_bytes()[..size] }
-  if low < long_values.size { long_values.key_at(low) } else { [] }
+  if low < long_values.size { long_values.entry_list()[low].key } else { [] }
 }
 
 spec fn stands_for(long_values: LongValues, cell: Cell, value: [u8]?) -> Bool {

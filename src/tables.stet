@@ -28,7 +28,7 @@ pub type Tables {
   claim @field_sets.size == @ids.size
   claim every fields in @field_sets { fields.size == @field_count }
   claim every id in 0..@ids.size {
-    @ids.key_at(id) == packed(@field_sets[id], word_count(@field_sets[id]))
+    @ids.entry_list()[id].key == packed(@field_sets[id], word_count(@field_sets[id]))
   }
 
 pub spec fn are_distinct(field_sets: [FieldSet]) -> Bool {
