@@ -50,29 +50,29 @@ pub fn add_templates(
 }
 
 // Later templates can take most of an earlier one's records. This drops each template that the
-// batch is no larger without. A drop moves records and so changes which tables exist, which can
-// make a template needless that was worth keeping before. So it goes on until a whole pass drops
-// none.
+// batch is no larger without. A drop changes which tables exist, which can make another template
+// needless. So it goes round until each has been tried since the last drop.
 pub fn drop_needless_templates(records: Records, edit tables: Tables, take start: Plan) -> Plan {
   proved require start.is_from(records, tables)
   claim result.is_from(records, tables)
   claim result.size <= old start.size and result.templates.size <= old start.templates.size
   claim if old start.templates.size == 0 { result.size == old start.size }
 
-  var plan = start
-  loop {
+  // The oldest are likeliest to go, so starting with them leaves the fewest to try again.
+  var plan = start, template = 1, kept = 0
+  while kept < plan.templates.size {
     invariant plan.is_from(records, tables)
-    decreases plan.templates.size
+    decreases (plan.templates.size, plan.templates.size - kept)
 
-    template_count = plan.templates.size
-    for index in reverse 0..template_count {
-      invariant plan.is_from(records, tables)
-
-      plan = try_dropping(records, edit tables, plan, u8(index + 1)) else continue
+    if template > plan.templates.size { template = 1 }
+    if try_dropping(records, edit tables, plan, u8(template)) is some(rest) {
+      (plan, kept) = (rest, 0)
+    } else {
+      (template, kept) = (template + 1, kept + 1)
     }
-
-    if plan.templates.size == template_count { return plan }
   }
+
+  plan
 }
 
 // Returns a plan that's no larger without the given template, if it finds one.
