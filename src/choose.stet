@@ -32,7 +32,6 @@ pub fn add_templates(
   while plan.templates.size < max_templates and misses < max_misses {
     // The templates so far have each saved at least a byte.
     invariant plan.size + plan.templates.size <= old start.size + old start.templates.size
-    invariant plan.is_from(records, tables)
     decreases (plan.size, max_misses - misses)
 
     misses += 1
@@ -61,7 +60,6 @@ pub fn drop_needless_templates(records: Records, edit tables: Tables, take start
   // The oldest are likeliest to go, so starting with them leaves the fewest to try again.
   var plan = start, template = 1, kept = 0
   while kept < plan.templates.size {
-    invariant plan.is_from(records, tables)
     decreases (plan.templates.size, plan.templates.size - kept)
 
     if template > plan.templates.size { template = 1 }

@@ -25,8 +25,6 @@ pub inline fn gather(cells: [Cell], base: [Cell], edit stored: List<Cell>) -> Si
   // Which cells differ is hard to predict, so they're gathered without a branch.
   var count: Size = 0
   for field, cell in cells {
-    invariant count <= field and stored[..count] == stored_cells(cells, base, field)
-
     stored[count] = cell
     count += Int(cell != base[field])
   }
@@ -198,14 +196,6 @@ pub proof fn cells_stay(
   require has_cells(a, records, values, width, stored)
   require agree(a, b, values - stored.size * width, a.size)
   claim has_cells(b, records, values, width, stored)
-
-  unfold has_cells(a, records, values, width, stored)
-  prove every index in 0..stored.size {
-    layout.slot(b, values, width, index + 1) == slot_for(stored, index)
-  } by {
-    scaling_keeps_order(index + 1, stored.size, width)
-    number_stays(a, b, values - (index + 1) * width, width)
-  }
 }
 
 // A slot that was written gives its cell's value.
@@ -221,16 +211,6 @@ pub proof fn slot_reads_back(
   require records.knows(stored[index]), layout.rows_start(bytes) <= values - stored.size * width
   claim layout.slot_value(bytes, values, width, index + 1) == records.value_of(stored[index])
   claim layout.is_sound_slot(bytes, values, width, index + 1)
-
-  unfold has_cells(bytes, records, values, width, stored)
-  scaling_keeps_order(index + 1, stored.size, width)
-  prove layout.slot(bytes, values, width, index + 1) == slot_for(stored, index)
-  prove if index > 0 {
-    layout.slot(bytes, values, width, index - 1 + 1) == slot_for(stored, index - 1)
-  }
-
-  prove layout.slot(bytes, values, width, index) / 2 == offset(stored, index)
-  prove offset(stored, index + 1) == offset(stored, index) + value_size(stored[index])
 }
 
 // A table's item for a field is the number of the slot that has its cell.

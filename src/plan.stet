@@ -146,8 +146,6 @@ pub fn Plan.with_template(self, records: Records, edit tables: Tables, source: S
   templates = @templates + [template]
   var placements = copy @placements
   for (record, row) in moves {
-    invariant placements_fit(records, tables.field_sets, templates, placements)
-
     if savings[row.table] > 0 {
       placements[record] = Placement { template: u8(@templates.size + 1), row }
     }
@@ -170,9 +168,6 @@ fn Plan.possible_moves(
   table_size = format.table_size(records.field_count)
   var moves = List<(Size, Row)>()
   for record, placement in @placements {
-    invariant every move in moves { move.1.fits(tables.field_sets, records.row(move.0), base) }
-    invariant has_grown(old tables, tables)
-
     has_own_table = @table_users[placement.row.table] == 1
     cells = records.cells_of(record)
     size = row_size(cells, base)

@@ -96,7 +96,6 @@ inline fn Batch.slot_number(self, entry: Size, field: Size) -> u16 fails ReadErr
   index = @bytes.le32(entry + format.table_at) else fail :damaged
   if index >= @table_count { fail :damaged }
   start = @table_start(index)
-  proof scaling_keeps_order(index, @table_count, layout.table_size(@field_count))
   if format.table_width(@field_count) == 1 {
     @bytes.get(start + field) else fail :damaged
   } else {

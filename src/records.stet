@@ -112,7 +112,6 @@ pub proof fn cells_stand_for_values(records: Records, a: Cell, b: Cell) {
   claim (a == b) == (records.value_of(a) == records.value_of(b))
 
   unfold records.knows(a)
-  unfold records.knows(b)
   unfold records.bytes_of(a)
   unfold records.bytes_of(b)
 }

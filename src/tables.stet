@@ -118,9 +118,7 @@ proof fn packing_loses_nothing(a: FieldSet, b: FieldSet, words: Int) {
   if words == 0 { return }
   start = 64 * (words - 1)
   count = min(64, a.size - start)
-  prove packed(a, words - 1) == packed(b, words - 1)
   packing_loses_nothing(a, b, words - 1)
-  prove word_of(a, start, count) == word_of(b, start, count)
   prove every field in start..start + count { a[field] == b[field] } by {
     word_has_bit(a, start, count, field - start)
     word_has_bit(b, start, count, field - start)

@@ -33,6 +33,7 @@ pub fn write(records: Records, plan: Plan) -> List<u8> {
 
   var writer = Writer.new(records, plan)
   for index, template in plan.templates {
+    // Each earlier row is still as it was written, with its entry and its table.
     invariant writer.has_written(records, plan, index)
 
     writer.write_row(records, plan, index, template.source, Placement {
@@ -42,6 +43,7 @@ pub fn write(records: Records, plan: Plan) -> List<u8> {
   }
 
   for record, placement in plan.placements {
+    // The same, where the records' rows come after the templates'.
     invariant writer.has_written(records, plan, plan.templates.size + record)
 
     writer.write_row(records, plan, plan.templates.size + record, record, placement)
@@ -64,7 +66,6 @@ fn Writer.new(records: Records, plan: Plan) -> Writer {
   proved require is_writable(records, plan)
   claim result.has_written(records, plan, 0)
 
-  proof plan_has_room(records, plan)
   tables_start = format.record_entry(u8(plan.templates.size), u32(records.count))
   table_count = plan.table_users.count(users => users > 0)
 

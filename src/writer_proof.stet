@@ -123,8 +123,6 @@ proof fn plan_has_room(records: Records, plan: Plan) {
   claim plan.rows_start(records) + rows_size(plan, row_count(plan)) == plan.size
   claim entry_at(plan, row_count(plan)) <= plan.rows_start(records),
     plan.size <= format.max_batch_size
-
-  unfold is_writable(records, plan)
 }
 
 proof fn row_is_planned(records: Records, plan: Plan, row: Int) {
@@ -136,8 +134,6 @@ proof fn row_is_planned(records: Records, plan: Plan, row: Int) {
   claim placement.fits(records, plan.field_sets, plan.templates, source_at(plan, row))
   claim rows_size(plan, row + 1) == rows_size(plan, row) + placement.row.size
   claim rows_size(plan, row + 1) <= rows_size(plan, row_count(plan))
-
-  unfold is_writable(records, plan)
 }
 
 // A table that's in use and isn't written yet has a place before the rows.
@@ -146,23 +142,6 @@ proof fn table_has_room(writer: Writer, records: Records, plan: Plan, rows: Int,
   require plan.table_users[table] > 0, writer.table_indexes[table] is none
   claim writer.tables_written < table_count(plan)
   claim table_at(records, plan, writer.tables_written + 1) <= plan.rows_start(records)
-
-  fewer_written(writer.table_indexes, plan.table_users, table, plan.table_users.size)
-  scaling_keeps_order(
-    writer.tables_written,
-    table_count(plan),
-    layout.table_size(records.field_count),
-  )
-}
-
-proof fn fewer_written(indexes: [u32?], table_users: [u32], missing: Int, count: Int) {
-  require indexes.size == table_users.size, 0 <= count <= indexes.size, 0 <= missing < indexes.size
-  require every table in 0..indexes.size { indexes[table] is none or table_users[table] > 0 }
-  require indexes[missing] is none, table_users[missing] > 0
-  claim indexes[..count].count(index => index is not none) + Int(missing < count)
-    <= table_users[..count].count(users => users > 0)
-
-  if count > 0 { fewer_written(indexes, table_users, missing, count - 1) }
 }
 
 proof fn header_stays(a: [u8], b: [u8], records: Records, plan: Plan) {
@@ -176,11 +155,7 @@ proof fn row_stays(a: [u8], b: [u8], records: Records, plan: Plan, row: Int, tab
   require agree(a, b, plan.rows_start(records), a.size)
   claim has_row(b, records, plan, row, table_index)
 
-  unfold has_row(a, records, plan, row, table_index)
-  unfold has_row(b, records, plan, row, table_index)
   entry = entry_at(plan, row)
-  parts.number_stays(a, b, entry, 4)
-  parts.number_stays(a, b, entry + 4, 4)
   (values, width) = (layout.values_start(a, entry), layout.slot_width(a, entry))
   parts.cells_stay(a, b, records, values, width, stored_at(records, plan, row))
 }
@@ -210,11 +185,8 @@ proof fn table_was_added(
   claim after.has_written(records, plan, rows)
 
   scaling_keeps_order(0, before.tables_written, size)
-  header_stays(before.output, after.output, records, plan)
   prove every table in 0..plan.field_sets.size { after.has_table(records, plan, table) } by {
-    prove before.has_table(records, plan, table)
     if before.table_indexes[table] is some(index) {
-      scaling_keeps_order(index, before.tables_written, size)
       parts.table_stays(
         before.output,
         after.output,
@@ -225,7 +197,6 @@ proof fn table_was_added(
   }
 
   prove every row in 0..rows { after.has_row(records, plan, row) } by {
-    prove before.has_row(records, plan, row)
     index = before.table_indexes[placement_at(plan, row).row.table] else 0
     row_stays(before.output, after.output, records, plan, row, index)
   }
@@ -251,12 +222,9 @@ proof fn row_was_added(
   require has_row(after.output, records, plan, added, table_index)
   claim after.has_written(records, plan, added + 1)
 
-  plan_has_room(records, plan)
   header_stays(before.output, after.output, records, plan)
   prove every table in 0..plan.field_sets.size { after.has_table(records, plan, table) } by {
-    prove before.has_table(records, plan, table)
     if before.table_indexes[table] is some(index) {
-      scaling_keeps_order(index, table_count(plan), layout.table_size(records.field_count))
       parts.table_stays(
         before.output,
         after.output,
@@ -267,7 +235,6 @@ proof fn row_was_added(
   }
 
   prove every row in 0..added { after.has_row(records, plan, row) } by {
-    prove before.has_row(records, plan, row)
     index = before.table_indexes[placement_at(plan, row).row.table] else 0
     row_stays(before.output, after.output, records, plan, row, index)
   }
@@ -284,9 +251,6 @@ proof fn header_is_finished(writer: Writer, records: Records, plan: Plan) {
   claim has_header(writer.output, records, plan) and layout.is_batch(writer.output)
   claim layout.rows_start(writer.output) == plan.rows_start(records)
   claim is_writable(records, plan) and plan.placements.size == records.count
-
-  unfold writer.is_finished(records, plan)
-  plan_has_room(records, plan)
 }
 
 // A row has the fields that differ from its base, and no others.
@@ -312,7 +276,6 @@ proof fn row_reads_back(writer: Writer, records: Records, plan: Plan, row: Int, 
   table = placement_at(plan, row).row.table
   index = writer.table_indexes[table] else 0
   prove writer.has_row(records, plan, row) and writer.has_table(records, plan, table)
-  unfold has_row(bytes, records, plan, row, index)
 
   fields = differences(cells, base)
   prove layout.table_start(bytes, index) == table_at(records, plan, index)
@@ -350,7 +313,6 @@ proof fn field_reads_back(writer: Writer, records: Records, plan: Plan, record: 
   row_reads_back(writer, records, plan, row, field)
   template = plan.placements[record].template
   prove layout.template_of(bytes, record) == template by {
-    unfold writer.is_finished(records, plan)
     prove writer.has_row(records, plan, row)
   }
 
@@ -377,9 +339,6 @@ proof fn table_is_shared(writer: Writer, records: Records, plan: Plan, a: Int, b
     prove layout.overrides(writer.output, a, field) == layout.overrides(writer.output, b, field)
   }
 
-  prove fields_a == fields_b
-  prove plan.placements[a].row.table == plan.placements[b].row.table
-  unfold writer.is_finished(records, plan)
   prove writer.has_row(records, plan, row_a) and writer.has_row(records, plan, row_b)
 }
 

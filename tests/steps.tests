@@ -48,7 +48,7 @@ test "the reader has no loop, and calls nothing that could hide one" {
   source = concat([reader_source, format_source]).utf8_lossy()
   for line in source.lines() {
     (code, _) = line.cut_text("//")
-    if code.starts_with("pub type ") or code.trim().starts_with("proof ") { continue }
+    if code.starts_with("pub type ") { continue }
     expect code.split_in(punctuation).filter(word => word is "for" | "while" | "loop") == []
 
     outside = callees(code).filter(name => {
