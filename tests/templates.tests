@@ -79,6 +79,22 @@ test "a template is dropped if larger rows would save a table" {
   expect Batch.open(checked_encode(22, records)).template_count == 2
 }
 
+// In the first, its records each take their smallest row. In the second, they all go to one place.
+test "a template that breaks even among others is dropped" {
+  (field_count, size, text) = each(
+    (6, 226, "c11 a4 | a19 a4 | c11 b17 | a19 c11 | b17 c11 | b17 c11"),
+    (
+      3,
+      376,
+      """
+        b14 b14 b8 | a22 a22 b8 | a22 a22 a22 | b14 b14 b8 | c20 b14 a22 | b14 c20 a22 |
+        b14 a22 a22 | c20 b14 a22
+        """,
+    ),
+  )
+  expect checked_encode(field_count, records_of_runs(field_count, text)).size == size
+}
+
 // With so few values, templates overlap, and often only just pay for themselves.
 test "small batches of a few values keep every rule" {
   field_count = each(3, 24)
@@ -131,6 +147,14 @@ test "templates work with tables of either width" {
 test "the same records always give the same bytes" (seed: u32) {
   records = similar_records(seed, 8, 50)
   expect builder_of(8, records).encode() == builder_of(8, records).encode()
+}
+
+test "a builder can take more records after it's encoded" {
+  records = similar_records(1, 2, 30)
+  var builder = builder_of(2, records)
+  expect builder.encode() == builder.encode()
+  builder.add(["one more", none])
+  expect builder.encode() == checked_encode(2, records + [record_of("one more,-")])
 }
 
 fn request(id: Int, site: Int) -> Record {
