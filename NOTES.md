@@ -13,5 +13,6 @@
 6. No batch, however damaged, can crash my bidder.
 
 ## Other rules
+- A template that only breaks even is dropped, just as it wouldn't be added.
 - The same records, with the same limit on templates, always encode to the same bytes.
 - Encoding leaves the builder as it was, so more records can be added and the whole batch encoded again.

@@ -27,7 +27,7 @@ Records and fields are numbered from 0. A value is any bytes, or `none` if it's 
 | Call | What it does |
 |-|-|
 | `Builder.new(field_count)` | Starts a batch whose records each have that many fields, up to 65,535. |
-| `builder.add(values)` | Copies in a record. It fails if the record has the wrong number of fields, or a value that no batch could hold. |
+| `builder.add(values)` | Copies in a record. It fails if the record has the wrong number of fields, or a value of 2 GiB or more, or if the builder already holds 2^31 different values of over 4 bytes. |
 | `builder.encode(max_templates: 16)` | Picks templates, up to 255 if you allow it, and returns the bytes. It fails if they'd take 2 GiB or more. |
 | `Batch.open(bytes)` | Checks the header and borrows the bytes. It fails if they aren't one whole batch. |
 | `batch.get(record, field)` | Returns a slice of the bytes, or `none`. It fails if there's no such record or field, or it meets an impossible offset. |
@@ -38,7 +38,7 @@ There's no checksum, so damage in transit can give wrong values.
 ## How it works
 A record stores only the fields that differ from its template, and an offset table says which of its slots each is in. Lengths and absence are in the slots, so all records that override the same fields share one table. A read looks in the record's table, and then at most in its template's. src/format.stet describes the bytes.
 
-The encoder proposes a template from a sample, works out the exact size of the whole batch with it, and keeps it only if that's smaller. At the end it drops any that later ones have made needless. This is a greedy search, so it may not find the smallest layout.
+The encoder proposes a template from a sample, works out the exact size of the whole batch with it, and keeps it only if that's smaller. At the end it tries the batch without each template: its records each take whichever other gives the smallest row, or all go to one other template, or to none. It drops the template if the batch is no larger, and goes on until none can be dropped. This is a greedy search, so it may not find the smallest layout, and may keep a template that some other split of its records would make needless.
 
 A table takes a byte for each field, or two if there are over 255. So very wide records that each override different fields gain little.
 
@@ -52,13 +52,27 @@ test/bench.stet makes up requests of 40 fields from 24 sites. These are rough fi
 | 100,000 | 201 | 678 | 4 µs | 30 to 60 ns |
 
 ## What's proved
-- Whatever the bytes, `open` and `get` finish, and never panic or allocate.
-- Each template that's added makes the batch's planned size smaller, no more are added than you allow, and dropping one never makes it larger.
-- The slot width that's worked out for a row's size can hold every offset in it.
-- A record that's refused leaves the builder as it was, and `encode` never loops forever.
+The claims are in proved.stet, bidbatch.stet and src/reader.stet. src/layout.stet says what a batch's bytes mean.
 
-## What's checked or only tested
-- Every `encode` checks that the bytes it wrote are exactly the planned size, and panics if they aren't.
-- That every field reads as supplied is only tested, on generated batches, at each width of slot and table, and on the largest batch. So is which inputs are refused.
-- The tests have a second, plain reader that accounts for every byte. It checks that rows store only what differs, that no two tables are for the same fields, and that every template is in use and is a whole record.
-- Two rules follow from the design, and have no proof. A template's entry has no room to name another template, and `get` has no loop or recursion, so its steps are fixed.
+Of every batch that `encode` returns:
+- It opens, and `get` returns every field exactly as it was given to `add`, whether absent, empty or anything else.
+- A record stores exactly the fields that differ from its template, and records that override the same fields have the same offset table.
+- It has no more templates than you allow. With n of them, it's at least n bytes smaller than the same records encoded with none.
+- It's exactly the size that the encoder worked out when it chose the templates.
+
+Of reading, whatever the bytes:
+- `open` and `get` finish, and never panic or allocate.
+- They succeed exactly when the parts that they need are sound, and `get` returns what the format says. That's the record's own value or its template's own, so a template can't refer to another.
+
+Of building:
+- `add` refuses just the records that the table above lists, and then leaves the builder as it was.
+- `encode` never loops forever, and never refuses records that would take under 2 GiB with no templates. They then take no more than if each was stored whole with a table of its own.
+
+The proofs about `add` and `encode` cover the calls that don't panic. Writing the bytes is proved never to panic, but adding records and choosing templates keep checks on their indexes and sums at run time. Nothing covers running out of memory.
+
+## What's only tested
+- That a read takes a fixed number of steps. Two tests would run out of steps if it walked over the records or the fields. Another checks that the reader's source has no loop, and makes only calls from a short list.
+- That each template pays for itself. A plain model works out the batch's size without it, in the ways that "How it works" lists.
+- That the search finds templates at all, and good ones. An encoder that never added one would pass the proofs.
+- That there are no unused tables, templates or bytes, that templates share tables too, and that each is one of the records. A second, plain reader checks these.
+- The default limit of 16 templates, that the same records give the same bytes, and which error a refusal gives.
