@@ -52,20 +52,20 @@ test/bench.stet makes up requests of 40 fields from 24 sites. These are rough fi
 | 100,000 | 201 | 678 | 4 µs | 30 to 60 ns |
 
 ## What's proved
-The claims are in proved.stet, bidbatch.stet and src/reader.stet. src/layout.stet says what a batch's bytes mean.
+The claims are in proved.stet, bidbatch.stet, src/reader.stet and src/writer.stet. src/layout.stet says what a batch's bytes mean.
 
 Of every batch that `encode` returns:
 - It opens, and `get` returns every field exactly as it was given to `add`, whether absent, empty or anything else.
 - A record stores exactly the fields that differ from its template, and records that override the same fields have the same offset table.
 - It has no more templates than you allow. With n of them, it's at least n bytes smaller than the same records encoded with none.
-- It's exactly the size that the encoder worked out when it chose the templates.
 
 Of reading, whatever the bytes:
 - `open` and `get` finish, and never panic or allocate.
-- They succeed exactly when the parts that they need are sound, and `get` returns what the format says. That's the record's own value or its template's own, so a template can't refer to another.
+- They succeed exactly when the parts that they need exist and are sound, and `get` returns what the format says. That's the record's own value or its template's own, so a template can't refer to another.
 
 Of building:
 - `add` refuses just the records that the table above lists, and then leaves the builder as it was.
+- The writer makes exactly as many bytes as were worked out when the templates were chosen.
 - `encode` never loops forever, and never refuses records that would take under 2 GiB with no templates. They then take no more than if each was stored whole with a table of its own.
 
 The proofs about `add` and `encode` cover the calls that don't panic. Writing the bytes is proved never to panic, but adding records and choosing templates keep checks on their indexes and sums at run time. Nothing covers running out of memory.
