@@ -16,6 +16,18 @@ const allowance = 4
 // flags make requests override different fields, so they need many tables.
 data Shape { count: Size, field_count: u16, site_count: Size, site_fields: Size, flags: Size }
 
+fn draw_shape(seed: Int) -> Shape {
+  var rng = random.new(seed)
+  field_count = 30 + rng.below(270)
+  Shape {
+    count: 1000 + rng.below(4000),
+    field_count: u16(field_count),
+    site_count: 1 + rng.below(1 + rng.below(600)),
+    site_fields: 1 + rng.below(20),
+    flags: rng.below(field_count / 3),
+  }
+}
+
 fn builder_of(shape: Shape) -> Builder {
   var rng = random.new(1), builder = Builder.new(shape.field_count)
   for id in 0..shape.count {
@@ -58,10 +70,11 @@ fn encodes_within(limits: tasks.Limits, builder: Builder, shape: Shape) -> Bool 
 }
 
 fn main() -> u8 {
-  shapes = [
+  large: List<Shape> = [
     Shape { count: 10_000, field_count: 100, site_count: 24, site_fields: 3, flags: 20 },
     Shape { count: 20_000, field_count: 200, site_count: 300, site_fields: 10, flags: 60 },
   ]
 
+  shapes = large + List.filled_by(20, seed => draw_shape(seed))
   if shapes.count(shape => not is_cheap(shape)) == 0 { 0 } else { 1 }
 }
