@@ -2,6 +2,7 @@
 
 import random
 import ./candidates
+import ./heirs
 import ./plan { Plan, has_grown }
 import ./records { Records }
 import ./tables { Tables }
@@ -85,13 +86,8 @@ fn try_dropping(records: Records, edit tables: Tables, plan: Plan, template: u8)
 
   closest = plan.without_template(records, edit tables, template, none)
   if closest.size <= plan.size { return closest }
-
-  // No other choice has smaller rows, so it can only gain by needing fewer tables.
-  if closest.size - closest.tables_only_for(records, plan, template) > plan.size { return none }
-  for heir in 0..plan.templates.size {
-    trial = plan.without_template(records, edit tables, template, u8(heir))
-    if trial.size <= plan.size { return trial }
-  }
-
-  none
+  heir = try heirs.find(records, tables, plan, template, closest)
+  trial = plan.without_template(records, edit tables, template, heir)
+  if trial.size > plan.size { panic("an heir's price is exact") }
+  trial
 }

@@ -250,18 +250,6 @@ fn place(
   }
 }
 
-// Returns the size of the tables that only serve records which had the given template in an earlier
-// plan.
-pub fn Plan.tables_only_for(self, records: Records, earlier: Plan, template: u8) -> Int {
-  var other_users = copy @table_users
-  for record, placement in earlier.placements {
-    if placement.template == template { other_users[@placements[record].row.table] -= 1 }
-  }
-
-  count = @table_users.count(users => users > 0) - other_users.count(users => users > 0)
-  count * format.table_size(records.field_count)
-}
-
 // A table that was numbered after this plan was made has no users in it.
 fn Plan.uses_table(self, table: Size) -> Bool {
   table < @table_users.size and @table_users[table] > 0

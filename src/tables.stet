@@ -65,6 +65,13 @@ pub fn Tables.id_for(edit self, cells: [Cell], base: [Cell]) -> TableId {
   u32(id)
 }
 
+// Returns the id that another's table has here, if it has one.
+pub fn Tables.find(self, other: Tables, table: Size) -> Size? {
+  require other.field_count == @field_count
+
+  @ids.position(other.ids.key_at(table))
+}
+
 simd fn append_differences(cells: [Cell], base: [Cell], edit bits: List<u8>) {
   spec fields = differences(cells, base)
 
