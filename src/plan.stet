@@ -129,13 +129,15 @@ pub fn Plan.with_template(self, records: Records, edit tables: Tables, source: S
 
   base = records.cells_of(source)
   template = Template { source, row: place(records, edit tables, [], source, 0).row }
-  moves = @possible_moves(records, edit tables, base)
+  var considered = Tables.new(records.field_count)
+  moves = @possible_moves(records, edit considered, base)
 
   // Records that would share a table move together, and only if they save more than it costs.
   // Each is credited with its share of the table that it leaves.
   table_size = format.table_size(records.field_count)
-  var savings = List.filled_by(tables.count(), table => {
-    if @uses_table(table) or table == template.row.table { 0 } else { -table_size }
+  var savings = List.filled_by(considered.count(), table => {
+    known = tables.find(considered, table) else return -table_size
+    if @uses_table(known) or known == template.row.table { 0 } else { -table_size }
   })
 
   for (record, row) in moves {
@@ -147,7 +149,8 @@ pub fn Plan.with_template(self, records: Records, edit tables: Tables, source: S
   var placements = copy @placements
   for (record, row) in moves {
     if savings[row.table] > 0 {
-      placements[record] = Placement { template: u8(@templates.size + 1), row }
+      table = tables.adopt(considered, row.table)
+      placements[record] = Placement { template: u8(templates.size), row: Row { ..row, table } }
     }
   }
 

@@ -1,5 +1,8 @@
-// Numbers the offset tables that have been considered for a batch. A table depends only on which
-// fields a row stores, so rows that store the same fields get the same id.
+// Numbers offset tables. A table depends only on which fields a row stores, so rows that store the
+// same fields get the same id.
+//
+// A table is never forgotten, and each plan counts the users of them all. So number one that's only
+// being considered in a Tables of its own, and adopt it if a row takes it.
 
 import ./records { Cell }
 
@@ -70,6 +73,20 @@ pub fn Tables.find(self, other: Tables, table: Size) -> Size? {
   require other.field_count == @field_count
 
   @ids.position(other.ids.key_at(table))
+}
+
+// Returns the id that another's table has here, and gives it one if it has none.
+pub fn Tables.adopt(edit self, other: Tables, table: TableId) -> TableId {
+  spec fields = other.field_sets[table]
+
+  require other.field_count == @field_count, table < other.count()
+  claim result < @field_sets.size and @field_sets[result] == fields
+  claim (old @field_sets).is_prefix_of(@field_sets)
+
+  id = @ids.position_or_insert(other.ids.key_at(table), ())
+  @field_sets = proof_only(if id < @field_sets.size { @field_sets } else { @field_sets + [fields] })
+  proof packing_loses_nothing(@field_sets[id], fields, word_count(fields))
+  u32(id)
 }
 
 simd fn append_differences(cells: [Cell], base: [Cell], edit bits: List<u8>) {
