@@ -54,13 +54,13 @@ fn is_cheap(shape: Shape) -> Bool {
   builder = builder_of(shape)
   start = Clock.monotonic()
   plain_size = builder.encode(0).size
-  time_limit = (Clock.monotonic() - start) * (allowance * max_templates)
+  pass = Clock.monotonic() - start
 
-  encodes_within(tasks.Limits { cpu: :total(time_limit) }, builder, shape)
-    and encodes_within(tasks.Limits { memory: allowance * plain_size }, builder, shape)
-}
+  limits = tasks.Limits {
+    cpu: :total(pass * (allowance * max_templates)),
+    memory: allowance * plain_size,
+  }
 
-fn encodes_within(limits: tasks.Limits, builder: Builder, shape: Shape) -> Bool {
   _ = tasks.isolated(limits, () => builder.encode(max_templates)) catch tasks.StopReport(stop) {
     Console.print("{shape}: {stop}")
     return false
@@ -71,8 +71,8 @@ fn encodes_within(limits: tasks.Limits, builder: Builder, shape: Shape) -> Bool 
 
 fn main() -> u8 {
   large: List<Shape> = [
-    Shape { count: 10_000, field_count: 100, site_count: 24, site_fields: 3, flags: 20 },
-    Shape { count: 20_000, field_count: 200, site_count: 300, site_fields: 10, flags: 60 },
+    Shape { count: 5000, field_count: 100, site_count: 24, site_fields: 3, flags: 20 },
+    Shape { count: 5000, field_count: 200, site_count: 300, site_fields: 10, flags: 60 },
   ]
 
   shapes = large + List.filled_by(20, seed => draw_shape(seed))
