@@ -52,6 +52,16 @@ test "a record doesn't take a template if its new table would cost more than it 
   expect checked_encode(50, records).size == before + 10 + 3 + 21
 }
 
+// The second site saves less than a table costs, so it only pays by sharing the first one's.
+test "a template isn't charged for tables that are already in use" {
+  records = List.filled_by(42, id => {
+    site = if id < 20 { "a".repeat(30) } else if id < 23 { "b".repeat(30) } else { "{id}" }
+    record_of("{id},{site}" + ",-".repeat(98))
+  })
+
+  expect Batch.open(checked_encode(100, records)).template_count == 2
+}
+
 // Makes records from a text such as "a8 b3 | a8 c2", where a8 is eight bytes of "a". Any other
 // fields are absent.
 fn records_of_runs(field_count: Size, text: Str) -> List<Record> {
