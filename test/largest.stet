@@ -47,7 +47,20 @@ fn check_batch_limit() {
   panic("a batch of 2 GiB wasn't refused")
 }
 
+// The claims only say that encoding succeeds if the records would fit with no templates.
+fn check_fits_by_sharing() {
+  shared = List.filled(1 << 23, u8('s'))
+  var builder = Builder.new(2)
+  for id in 0..256 { builder.add([u32(id).le_bytes()[..], shared[..]]) }
+  bytes = builder.encode()
+  if Batch.open(bytes).get(255, 1) != shared[..] { panic("the shared value is wrong") }
+
+  _ = builder.encode(0) catch :too_large { return }
+  panic("the records fit with no templates")
+}
+
 fn main() {
   check_value_limit()
   check_batch_limit()
+  check_fits_by_sharing()
 }
