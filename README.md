@@ -51,6 +51,8 @@ test/bench.stet makes up requests of 40 fields from 24 sites. These are rough fi
 | 1,000 | 225 | 681 | 1.4 µs | 11 ns |
 | 100,000 | 201 | 678 | 4 µs | 30 to 60 ns |
 
+Encoding takes about one pass over the records for each template, and more when they need many tables. 100,000 requests of 100 fields, of which 20 vary at random, take 9 µs a record with 16 templates and 60 µs with 255. A builder holds 8 bytes for each field of each record, even an absent one.
+
 ## What's proved
 The claims are in proved.stet, bidbatch.stet, src/reader.stet and src/writer.stet. src/layout.stet says what a batch's bytes mean.
 
@@ -68,11 +70,13 @@ Of building:
 - The writer makes exactly as many bytes as were worked out when the templates were chosen.
 - `encode` never loops forever, and never refuses records that would take under 2 GiB with no templates. They then take no more than if each was stored whole with a table of its own.
 
-The proofs about `add` and `encode` cover the calls that don't panic. Writing the bytes is proved never to panic, but adding records and choosing templates keep checks on their indexes and sums at run time. Nothing covers running out of memory.
+The proofs about `add` and `encode` cover the calls that don't panic. Writing the bytes is proved never to panic, but adding records and choosing templates keep checks on their indexes, sums and sizes at run time. Nothing covers running out of memory.
 
 ## What's only tested
 - That a read takes a fixed number of steps. Two tests would run out of steps if it walked over the records or the fields. Another checks that the reader's source has no loop, and makes only calls from a short list.
 - That each template pays for itself. A plain model works out the batch's size without it, in the ways that "How it works" lists.
 - That the search finds templates at all, and good ones. An encoder that never added one would pass the proofs.
+- That encoding's time grows no faster than the number of templates, and that its memory stays within a few times the records' size. test/scaling.stet checks batches of many shapes.
+- That records which only fit in 2 GiB with templates get encoded. That depends on the search finding them.
 - That there are no unused tables, templates or bytes, that templates share tables too, and that each is one of the records. A second, plain reader checks these.
 - The default limit of 16 templates, that the same records give the same bytes, and which error a refusal gives.

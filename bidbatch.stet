@@ -52,7 +52,7 @@ pub fn Builder.add(edit self, values: [[u8]?]) fails BuildError {
 }
 
 // Returns the records so far as a batch, which `Batch.open` reads. The same records always give the
-// same bytes. Each template that's tried costs one pass over the records.
+// same bytes. Each template that's tried costs about one pass over the records.
 pub fn Builder.encode(self, max_templates: u8 = 16) -> List<u8> fails BuildError {
   claim terminates
   claim if succeeds { writer.holds(result, @records) }
