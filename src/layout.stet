@@ -23,6 +23,16 @@ pub spec fn table_count(bytes: [u8]) -> Int { number(bytes, 12, 4) }
 pub spec fn field_count(bytes: [u8]) -> Int { number(bytes, 16, 2) }
 pub spec fn template_count(bytes: [u8]) -> Int { byte(bytes, 18) }
 
+pub spec fn shares_values(bytes: [u8]) -> Bool { byte(bytes, 3) == '2' }
+
+pub spec fn header_size(bytes: [u8]) -> Int {
+  if shares_values(bytes) { 23 } else { 19 }
+}
+
+pub spec fn shared_value_count(bytes: [u8]) -> Int {
+  if shares_values(bytes) { number(bytes, 19, 4) } else { 0 }
+}
+
 pub spec fn table_size(fields: Int) -> Int {
   if fields <= 255 { fields } else { 2 * fields }
 }
@@ -39,23 +49,25 @@ pub spec fn narrowest_slot(value_bytes: Int) -> Int {
     + Int(value_bytes >= 1 << 55)
 }
 
-pub spec fn template_entry(template: Int) -> Int { 19 + 9 * (template - 1) }
+pub spec fn template_entry(bytes: [u8], template: Int) -> Int {
+  header_size(bytes) + 9 * (template - 1)
+}
 
 pub spec fn record_entry(bytes: [u8], record: Int) -> Int {
-  19 + 9 * template_count(bytes) + 10 * record
+  header_size(bytes) + 9 * template_count(bytes) + 10 * record
 }
 
 pub spec fn table_start(bytes: [u8], table: Int) -> Int {
   record_entry(bytes, record_count(bytes)) + table * table_size(field_count(bytes))
 }
 
-pub spec fn rows_start(bytes: [u8]) -> Int { table_start(bytes, table_count(bytes)) }
+pub spec fn tables_end(bytes: [u8]) -> Int { table_start(bytes, table_count(bytes)) }
 
 pub spec fn is_batch(bytes: [u8]) -> Bool {
   bytes.size >= 19
-    and bytes[..4] == "BID1".bytes
+    and bytes[..4] == (if shared_value_count(bytes) == 0 { "BID1".bytes } else { "BID2".bytes })
     and number(bytes, 4, 4) == bytes.size
-    and rows_start(bytes) <= bytes.size
+    and tables_end(bytes) <= bytes.size
 }
 
 pub spec fn template_of(bytes: [u8], record: Int) -> Int {
@@ -83,18 +95,37 @@ pub spec fn slot(bytes: [u8], values: Int, width: Int, index: Int) -> Int {
   if index == 0 { 0 } else { number(bytes, values - index * width, width) }
 }
 
-pub spec fn slot_value(bytes: [u8], values: Int, width: Int, index: Int) -> [u8]? {
-  start = values + slot(bytes, values, width, index - 1) / 2
-  end = values + slot(bytes, values, width, index) / 2
-  is_absent = slot(bytes, values, width, index) % 2 == 1
-  if not is_absent and 0 <= start <= end <= bytes.size { bytes[start..end] } else { none }
+pub spec fn slot_end(bytes: [u8], values: Int, width: Int, index: Int) -> Int {
+  values + slot(bytes, values, width, index) / 2
 }
 
-// The slot is among the rows, and its value is either marked absent or inside the batch.
+pub spec fn is_absent(bytes: [u8], values: Int, width: Int, index: Int) -> Bool {
+  slot(bytes, values, width, index) % 2 == 1
+    and (not shares_values(bytes)
+      or slot_end(bytes, values, width, index - 1) == slot_end(bytes, values, width, index))
+}
+
+// Where a slot's value starts and ends. What a reference points to is the value, so one can't lead
+// to another.
+pub spec fn slot_span(bytes: [u8], values: Int, width: Int, index: Int) -> (Int, Int)? {
+  start = slot_end(bytes, values, width, index - 1)
+  end = slot_end(bytes, values, width, index)
+  if slot(bytes, values, width, index) % 2 == 0 { return (start, end) }
+  if not shares_values(bytes) or end != start + 4 or end > bytes.size { return none }
+  target = tables_end(bytes) + number(bytes, start, 4)
+  (target, target + number(bytes, target - 4, 4))
+}
+
+pub spec fn slot_value(bytes: [u8], values: Int, width: Int, index: Int) -> [u8]? {
+  (start, end) = slot_span(bytes, values, width, index) else return none
+  if 0 <= start <= end <= bytes.size { bytes[start..end] } else { none }
+}
+
+// The slot is after the tables, and its value is either marked absent or inside the batch.
 pub spec fn is_sound_slot(bytes: [u8], values: Int, width: Int, index: Int) -> Bool {
   1 <= width <= 4
-    and rows_start(bytes) <= values - index * width <= bytes.size - width
-    and (slot(bytes, values, width, index) % 2 == 1
+    and tables_end(bytes) <= values - index * width <= bytes.size - width
+    and (is_absent(bytes, values, width, index)
       or slot_value(bytes, values, width, index) is not none)
 }
 
@@ -119,7 +150,7 @@ pub spec fn overrides(bytes: [u8], record: Int, field: Int) -> Bool {
 // Only the template's own row is read, so one template can't lead to another.
 pub spec fn inherited(bytes: [u8], record: Int, field: Int) -> [u8]? {
   template = template_of(bytes, record)
-  if template == 0 { none } else { row_value(bytes, template_entry(template), field) }
+  if template == 0 { none } else { row_value(bytes, template_entry(bytes, template), field) }
 }
 
 pub spec fn value(bytes: [u8], record: Int, field: Int) -> [u8]? {
@@ -137,7 +168,7 @@ pub spec fn is_readable(bytes: [u8], record: Int, field: Int) -> Bool {
     and (overrides(bytes, record, field)
       or template == 0
       or (template <= template_count(bytes)
-        and is_sound_row(bytes, template_entry(template), field)))
+        and is_sound_row(bytes, template_entry(bytes, template), field)))
 }
 
 // A record stores a field exactly when it differs from its template's. With no template, that's

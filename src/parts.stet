@@ -208,7 +208,7 @@ pub proof fn slot_reads_back(
   index: Int,
 ) {
   require has_cells(bytes, records, values, width, stored), 0 <= index < stored.size
-  require records.knows(stored[index]), layout.rows_start(bytes) <= values - stored.size * width
+  require records.knows(stored[index]), layout.tables_end(bytes) <= values - stored.size * width
   claim layout.slot_value(bytes, values, width, index + 1) == records.value_of(stored[index])
   claim layout.is_sound_slot(bytes, values, width, index + 1)
 }

@@ -281,7 +281,7 @@ fn measured(
   claim result.table_users.count(users => users > 0) <= old templates.size + old placements.size
 
   var table_users = List.filled(tables.count(), u32(0))
-  var size: Size = format.header_size
+  var size: Size = format.header_size(0)
   for template in templates {
     size += format.template_entry_size + template.row.size
     table_users[template.row.table] += 1

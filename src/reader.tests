@@ -59,3 +59,55 @@ test "an impossible position, table, width, template or slot is reported" {
   bytes[37] = 2
   expect Batch.open(bytes).get(0, 0) fails :damaged
 }
+
+// Two records and a template that share two values, also written by hand.
+fn sharing_sample() -> List<u8> {
+  [
+    'B', 'I', 'D', '2', 97, 0, 0, 0, 2, 0, 0, 0, 2, 0, 0, 0, 3, 0, 1, 2, 0, 0, 0,
+    74, 0, 0, 0, 0, 0, 0, 0, 1,                       // 23: the template's entry
+    82, 0, 0, 0, 1, 0, 0, 0, 1, 1,                    // 32: record 0 overrides fields 1 and 2
+    89, 0, 0, 0, 0, 0, 0, 0, 1, 0,                    // 42: record 1 has no template
+    1, 2, 3, 0, 1, 2,                                 // 52: the tables
+    3, 0, 0, 0, 'a', 'b', 'c', 2, 0, 0, 0, 'd', 'e',  // 58: the shared values
+    12, 10, 9, 4, 0, 0, 0, 'x', 'y',                  // 71: the template's row
+    9, 9, 11, 0, 0, 0,                                // 80: record 0's row
+    17, 8, 9, 11, 0, 0, 0, 4, 0, 0, 0,                // 86: record 1's row
+  ]
+}
+
+test "a record or its template may refer to a shared value" {
+  (bytes, old_bytes) = (sharing_sample(), sample())
+  batch = Batch.open(bytes)
+  expect shown(batch, 0) == ["abc", "de", "absent"]
+  expect shown(batch, 1) == ["de", "", "abc"]
+  expect batch.shared_value_count == 2 and Batch.open(old_bytes).shared_value_count == 0
+}
+
+test "a batch in the first format has no references" {
+  var bytes = sample()
+  bytes[72] = 9
+  expect Batch.open(bytes).get(1, 2) is none
+}
+
+test "a later format is refused" {
+  var bytes = sharing_sample()
+  bytes[3] = '3'
+  expect Batch.open(bytes) fails :not_a_batch
+}
+
+test "a header that should count shared values and doesn't is refused" {
+  var bytes = sharing_sample()
+  bytes[19] = 0
+  expect Batch.open(bytes) fails :damaged
+
+  size = each(19..23)
+  (bytes[4], bytes[19]) = (u8(size), 2)
+  expect Batch.open(bytes[..size]) fails :damaged
+}
+
+test "a reference or a shared value with an impossible position or size is reported" {
+  (at, byte) = each((81, 7), (81, 11), (82, 200), (85, 255), (65, 29), (68, 255))
+  var bytes = sharing_sample()
+  bytes[at] = u8(byte)
+  expect Batch.open(bytes).get(0, 1) fails :damaged
+}

@@ -66,7 +66,8 @@ fn Writer.new(records: Records, plan: Plan) -> Writer {
   proved require is_writable(records, plan)
   claim result.has_written(records, plan, 0)
 
-  tables_start = format.record_entry(u8(plan.templates.size), u32(records.count))
+  tables_start =
+    format.record_entry(format.header_size(0), u8(plan.templates.size), u32(records.count))
   table_count = plan.table_users.count(users => users > 0)
 
   var output = List<u8>()
@@ -121,7 +122,7 @@ fn Writer.write_row(
 
   spec appended = @output
   record = row - plan.templates.size
-  entry = format.header_size
+  entry = format.header_size(0)
     + min(row, plan.templates.size) * format.template_entry_size
     + max(record, 0) * format.record_entry_size
   template = if record >= 0 { some(placement.template) } else { none }

@@ -249,7 +249,7 @@ spec fn Writer.is_finished(self, records: Records, plan: Plan) -> Bool {
 proof fn header_is_finished(writer: Writer, records: Records, plan: Plan) {
   require writer.is_finished(records, plan)
   claim has_header(writer.output, records, plan) and layout.is_batch(writer.output)
-  claim layout.rows_start(writer.output) == plan.rows_start(records)
+  claim layout.tables_end(writer.output) == plan.rows_start(records)
   claim is_writable(records, plan) and plan.placements.size == records.count
 }
 
