@@ -51,9 +51,13 @@ pub fn Builder.add(edit self, values: [[u8]?]) fails BuildError {
   @records.add(values)
 }
 
-// Returns the records so far as a batch, which `Batch.open` reads. The same records always give the
-// same bytes. Each template that's tried costs about one pass over the records.
-pub fn Builder.encode(self, max_templates: u8 = 16) -> List<u8> fails BuildError {
+// Returns the records so far as a batch, which `Batch.open` reads. The same records and options
+// always give the same bytes. Each template that's tried costs about one pass over the records.
+//
+// With `share_values`, a value that several places would store is kept once. That takes a few times
+// as long, and bidders need a release that can read it.
+pub fn Builder.encode(self, max_templates: u8 = 16, share_values: Bool = false) -> List<u8>
+    fails BuildError {
   claim terminates
   claim if succeeds { writer.holds(result, @records) }
   claim if succeeds {
@@ -66,13 +70,14 @@ pub fn Builder.encode(self, max_templates: u8 = 16) -> List<u8> fails BuildError
     layout.template_count(result) <= max_templates and result.size < 1 << 31
   }
 
-  claim if succeeds and max_templates == 0 { result.size == @plain_size() }
+  claim if succeeds and max_templates == 0 and not share_values { result.size == @plain_size() }
   claim if @plain_size() < 1 << 31 { succeeds }
 
   var tables = Tables.new(@records.field_count)
   var plan = Plan.plain(@records, edit tables)
   plan = choose.add_templates(@records, edit tables, plan, max_templates)
   plan = choose.drop_needless_templates(@records, edit tables, plan)
+  if share_values { plan = plan.with_sharing(@records, tables) }
   if plan.size > format.max_batch_size { fail :too_large }
   writer.write(@records, plan)
 }

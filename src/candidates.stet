@@ -22,7 +22,7 @@ pub fn propose(records: Records, plan: Plan, rejected: [Size], edit rng: random.
   var sample = draw_sample(plan, edit rng)
   for edit member in sample {
     for source in rejected {
-      size = row_size(records.cells_of(member.record), records.cells_of(source))
+      size = row_size(records.cells_of(member.record), records.cells_of(source), plan.sharing)
       member.size = min(member.size, size)
     }
   }
@@ -33,12 +33,12 @@ pub fn propose(records: Records, plan: Plan, rejected: [Size], edit rng: random.
     var saving = 0.0
     for other in sample {
       if other.record == candidate.record { continue }
-      size = row_size(records.cells_of(other.record), base)
+      size = row_size(records.cells_of(other.record), base, plan.sharing)
       saving += other.stands_for * F64(max(other.size - size, 0))
     }
 
     // As a template, the candidate has to be stored whole.
-    score = saving - F64(row_size(base, records.blank()) - candidate.size)
+    score = saving - F64(row_size(base, records.blank(), plan.sharing) - candidate.size)
     if saving > 0.0 and score > best_score { (best, best_score) = (candidate.record, score) }
   }
 

@@ -5,6 +5,7 @@ import ./format
 import ./plan { Plan, base_of }
 import ./records { Cell, Records }
 import ./rows { row_size }
+import ./sharing { Sharing }
 import ./tables { Tables }
 
 // Returns the first heir with which the batch is no larger without the removed template. `closest`
@@ -30,7 +31,9 @@ pub fn find(records: Records, tables: Tables, plan: Plan, removed: u8, closest: 
 
   for heir in 0..=closest.templates.size {
     base = base_of(records, closest.templates, u8(heir))
-    if fits_in(budget, records, orphans, base, tables, other_users) { return u8(heir) }
+    if fits_in(budget, records, orphans, base, closest.sharing, tables, other_users) {
+      return u8(heir)
+    }
   }
 
   none
@@ -42,10 +45,11 @@ fn fits_in(
   records: Records,
   orphans: [Size],
   base: [Cell],
+  sharing: Sharing,
   tables: Tables,
   other_users: [u32],
 ) -> Bool {
-  var cost = orphans.sum(record => Int(row_size(records.cells_of(record), base)))
+  var cost = orphans.sum(record => Int(row_size(records.cells_of(record), base, sharing)))
   var considered = Tables.new(records.field_count)
   for record in orphans {
     if cost > budget { return false }

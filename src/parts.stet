@@ -1,9 +1,11 @@
-// Writes the parts of a batch: a row's slots and values, an offset table, and an entry.
+// Writes the parts of a batch: the shared values, a row's slots and values, an offset table, and
+// an entry.
 
 import ./format
 import ./layout
 import ./records { Cell, Records, absent, value_size }
 import ./rows { stored_cells, values_size, width_of }
+import ./sharing { Sharing }
 import ./tables { FieldSet, differences }
 
 // Both have the same bytes in a range.
@@ -13,6 +15,13 @@ pub spec fn agree(a: [u8], b: [u8], from: Int, to: Int) -> Bool {
 
 pub spec fn differ_only_in(a: [u8], b: [u8], from: Int, to: Int) -> Bool {
   a.size == b.size and agree(a, b, 0, from) and agree(a, b, to, a.size)
+}
+
+pub fn append_shared_values(records: Records, sharing: Sharing, edit output: List<u8>) {
+  for cell in sharing.values {
+    output.put_le32(value_size(cell))
+    records.append_value(cell, edit output)
+  }
 }
 
 // Puts the cells that differ from the base at the start of `stored`, and returns how many there
@@ -33,62 +42,94 @@ pub inline fn gather(cells: [Cell], base: [Cell], edit stored: List<Cell>) -> Si
 }
 
 // How many bytes the first values of a row take.
-pub spec fn offset(stored: [Cell], count: Int) -> Int {
-  claim 0 <= result <= values_size(stored)
+pub spec fn offset(stored: [Cell], sharing: Sharing, count: Int) -> Int {
+  claim 0 <= result <= values_size(stored, sharing)
 
-  if 0 <= count <= stored.size { values_size(stored[..count]) } else { 0 }
+  if 0 <= count <= stored.size { values_size(stored[..count], sharing) } else { 0 }
 }
 
-pub spec fn slot_for(stored: [Cell], index: Int) -> Int {
-  2 * offset(stored, index + 1) + Int(stored.get(index) == absent)
+pub spec fn slot_for(stored: [Cell], sharing: Sharing, index: Int) -> Int {
+  2 * offset(stored, sharing, index + 1)
+    + Int(stored.get(index) is some(cell) and (cell == absent or sharing.has(cell)))
+}
+
+spec fn bytes_in_row(records: Records, sharing: Sharing, cell: Cell) -> [u8] {
+  if sharing.has(cell) {
+    u32.wrap(sharing.reference(cell)).le_bytes()
+  } else {
+    records.bytes_of(cell)
+  }
 }
 
 // The slots and values of these cells are around the position `values`.
 pub spec fn has_cells(
   bytes: [u8],
   records: Records,
+  sharing: Sharing,
   values: Int,
   width: Int,
   stored: [Cell],
 ) -> Bool {
   opaque
 
-  1 <= width <= 4 and values + values_size(stored) <= bytes.size and every index in 0..stored.size {
-    layout.slot(bytes, values, width, index + 1) == slot_for(stored, index)
-      and appears_at(bytes, records.bytes_of(stored[index]), values + offset(stored, index))
-  }
+  1 <= width <= 4
+    and values + values_size(stored, sharing) <= bytes.size
+    and every index in 0..stored.size {
+      layout.slot(bytes, values, width, index + 1) == slot_for(stored, sharing, index)
+        and appears_at(
+          bytes,
+          bytes_in_row(records, sharing, stored[index]),
+          values + offset(stored, sharing, index),
+        )
+    }
 }
 
 // Appends a row, and returns where its values start and how wide its slots are.
-pub inline fn append_row(records: Records, stored: [Cell], edit output: List<u8>) -> (Size, Int) {
-  proved require values_size(stored) <= format.max_batch_size
+pub inline fn append_row(
+  records: Records,
+  sharing: Sharing,
+  stored: [Cell],
+  edit output: List<u8>,
+) -> (Size, Int) {
+  proved require values_size(stored, sharing) <= format.max_batch_size
   proved require every cell in stored { records.knows(cell) }
-  claim result.1 == width_of(stored) and result.0 == old output.size + stored.size * result.1
-  claim output.size == result.0 + values_size(stored)
+  claim result.1 == width_of(stored, sharing)
+    and result.0 == old output.size + stored.size * result.1
+  claim output.size == result.0 + values_size(stored, sharing)
   claim agree(old output, output, 0, old output.size)
-  claim has_cells(output, records, result.0, result.1, stored)
+  claim has_cells(output, records, sharing, result.0, result.1, stored)
 
-  width = format.slot_width(stored.sum(cell => Int(value_size(cell))))
+  width = format.slot_width(stored.sum(cell => Int(sharing.size_in_row(cell))))
   output.grow_by(stored.size * width, 0)
   values = output.size
   for index, cell in stored {
-    invariant output.size == values + offset(stored, index)
+    invariant output.size == values + offset(stored, sharing, index)
     invariant agree(old output, output, 0, old output.size)
     invariant every done in 0..index {
-      layout.slot(output, values, width, done + 1) == slot_for(stored, done)
+      layout.slot(output, values, width, done + 1) == slot_for(stored, sharing, done)
     }
 
     invariant every done in 0..index {
-      appears_at(output, records.bytes_of(stored[done]), values + offset(stored, done))
+      appears_at(
+        output,
+        bytes_in_row(records, sharing, stored[done]),
+        values + offset(stored, sharing, done),
+      )
     }
 
     spec before = output
-    records.append_value(cell, edit output)
-    slot = 2 * (output.size - values) + Int(cell == absent)
-    prove slot == slot_for(stored, index)
+    is_shared = sharing.has(cell)
+    if is_shared {
+      output.put_le32(u32(sharing.reference(cell)))
+    } else {
+      records.append_value(cell, edit output)
+    }
+
+    slot = 2 * (output.size - values) + Int(cell == absent or is_shared)
+    prove slot == slot_for(stored, sharing, index)
     write_number(slot, values - (index + 1) * width, width, edit output)
     prove every done in 0..index {
-      layout.slot(output, values, width, done + 1) == slot_for(stored, done)
+      layout.slot(output, values, width, done + 1) == slot_for(stored, sharing, done)
     } by {
       scaling_keeps_order(done + 1, index + 1, width)
       number_stays(before, output, values - (done + 1) * width, width)
@@ -189,25 +230,27 @@ pub proof fn cells_stay(
   a: [u8],
   b: [u8],
   records: Records,
+  sharing: Sharing,
   values: Int,
   width: Int,
   stored: [Cell],
 ) {
-  require has_cells(a, records, values, width, stored)
+  require has_cells(a, records, sharing, values, width, stored)
   require agree(a, b, values - stored.size * width, a.size)
-  claim has_cells(b, records, values, width, stored)
+  claim has_cells(b, records, sharing, values, width, stored)
 }
 
 // A slot that was written gives its cell's value.
 pub proof fn slot_reads_back(
   bytes: [u8],
   records: Records,
+  sharing: Sharing,
   values: Int,
   width: Int,
   stored: [Cell],
   index: Int,
 ) {
-  require has_cells(bytes, records, values, width, stored), 0 <= index < stored.size
+  require has_cells(bytes, records, sharing, values, width, stored), 0 <= index < stored.size
   require records.knows(stored[index]), layout.tables_end(bytes) <= values - stored.size * width
   claim layout.slot_value(bytes, values, width, index + 1) == records.value_of(stored[index])
   claim layout.is_sound_slot(bytes, values, width, index + 1)

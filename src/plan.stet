@@ -4,6 +4,7 @@ import ./format
 import ./layout
 import ./records { Cell, Records }
 import ./rows { row_size, stored_size }
+import ./sharing { Sharing, count_uses }
 import ./tables { FieldSet, TableId, Tables, are_distinct, differences }
 
 // How a record or a template is stored. The size is that of its slots and values.
@@ -17,8 +18,9 @@ pub data Placement { template: u8, row: Row }
 
 pub type Plan {
   pub readonly templates: List<Template>,
-  pub readonly placements: List<Placement>,            // One for each record.
-  pub readonly table_users: List<u32>,                 // How many rows use each table, by TableId.
+  pub readonly placements: List<Placement>,  // One for each record.
+  pub readonly table_users: List<u32>,       // How many rows use each table, by TableId.
+  pub readonly sharing: Sharing,
   pub readonly size: Size,                             // Of the whole encoded batch.
   pub readonly field_sets: ProofOnly<List<FieldSet>>,  // What each TableId stands for.
 }
@@ -28,8 +30,14 @@ pub type Plan {
   claim every placement in @placements { @table_users.get(placement.row.table) is some(1..) }
 
 // The row has the size and the table of one that stores the cells that differ from the base.
-pub spec fn Row.fits(self, field_sets: [FieldSet], cells: [Cell], base: [Cell]) -> Bool {
-  @size == stored_size(cells, base)
+pub spec fn Row.fits(
+  self,
+  field_sets: [FieldSet],
+  sharing: Sharing,
+  cells: [Cell],
+  base: [Cell],
+) -> Bool {
+  @size == stored_size(cells, base, sharing)
     and @table < field_sets.size
     and field_sets[@table] == differences(cells, base)
 }
@@ -42,42 +50,62 @@ pub spec fn Placement.fits(
   self,
   records: Records,
   field_sets: [FieldSet],
+  sharing: Sharing,
   templates: [Template],
   record: Int,
 ) -> Bool {
   @template <= templates.size
-    and @row.fits(field_sets, records.row(record), inherited_cells(records, templates, @template))
+    and @row.fits(
+      field_sets,
+      sharing,
+      records.row(record),
+      inherited_cells(records, templates, @template),
+    )
 }
 
-pub spec fn templates_fit(records: Records, field_sets: [FieldSet], templates: [Template]) -> Bool {
+pub spec fn templates_fit(
+  records: Records,
+  field_sets: [FieldSet],
+  sharing: Sharing,
+  templates: [Template],
+) -> Bool {
   templates.size <= 255 and every template in templates {
     template.source < records.count
-      and template.row.fits(field_sets, records.row(template.source), records.row(-1))
+      and template.row.fits(field_sets, sharing, records.row(template.source), records.row(-1))
   }
 }
 
 pub spec fn placements_fit(
   records: Records,
   field_sets: [FieldSet],
+  sharing: Sharing,
   templates: [Template],
   placements: [Placement],
 ) -> Bool {
-  every record, placement in placements { placement.fits(records, field_sets, templates, record) }
+  every record, placement in placements {
+    placement.fits(records, field_sets, sharing, templates, record)
+  }
 }
 
-// Where the rows start, after the header, the entries and the tables that are in use.
-pub spec fn Plan.rows_start(self, records: Records) -> Int {
-  19
+pub spec fn Plan.header_size(self) -> Int {
+  if @sharing.values.size == 0 { 19 } else { 23 }
+}
+
+// How many bytes the header, the entries and the tables that are in use take.
+pub spec fn Plan.tables_end(self, records: Records) -> Int {
+  @header_size()
     + 9 * @templates.size
     + 10 * @placements.size
     + @table_users.count(users => users > 0) * layout.table_size(records.field_count)
 }
 
+pub spec fn Plan.rows_start(self, records: Records) -> Int { @tables_end(records) + @sharing.size }
+
 // The plan describes these records, and its size counts every part of their batch.
 pub spec fn Plan.is_for(self, records: Records) -> Bool {
   @placements.size == records.count
-    and templates_fit(records, @field_sets, @templates)
-    and placements_fit(records, @field_sets, @templates, @placements)
+    and templates_fit(records, @field_sets, @sharing, @templates)
+    and placements_fit(records, @field_sets, @sharing, @templates, @placements)
     and @size
       == @rows_start(records)
         + @templates.sum(template => template.row.size)
@@ -97,26 +125,33 @@ pub spec fn has_grown(before: Tables, after: Tables) -> Bool {
 pub spec fn unshared_size(records: Records) -> Int {
   19
     + records.count * (10 + layout.table_size(records.field_count))
-    + range_list(0, records.count).sum(record => stored_size(records.row(record), records.row(-1)))
+    + range_list(0, records.count)
+      .sum(record => stored_size(records.row(record), records.row(-1), Sharing.off()))
 }
 
-// Returns the plan with no templates.
+// Returns the plan with no templates, and with sharing off.
 pub fn Plan.plain(records: Records, edit tables: Tables) -> Plan {
   claim result.is_from(records, tables) and result.templates.is_empty()
   claim result.size <= unshared_size(records)
 
+  sharing = Sharing.off()
   var placements = List<Placement>()
   placements.reserve(records.count)
   for record in 0..records.count {
     invariant placements.size == record
-      and placements_fit(records, tables.field_sets, [], placements)
-    invariant placements.sum(placement => placement.row.size)
-      == range_list(0, record).sum(each => stored_size(records.row(each), records.row(-1)))
+      and placements_fit(records, tables.field_sets, sharing, [], placements)
+    invariant placements.sum(placement => placement.row.size) == range_list(0, record)
+      .sum(each => stored_size(records.row(each), records.row(-1), Sharing.off()))
 
-    placements.push(place(records, edit tables, [], record, 0))
+    placements.push(place(records, edit tables, sharing, [], record, 0))
   }
 
-  measured(records, tables, [], placements)
+  measured(records, tables, sharing, [], placements)
+}
+
+// Returns this plan with sharing on. Each record keeps its template and its table.
+pub fn Plan.with_sharing(self, records: Records, tables: Tables) -> Plan {
+  shared_anew(records, tables, @templates, @placements)
 }
 
 // Returns this plan with a template made from the given record, and given to the records that seem
@@ -128,7 +163,7 @@ pub fn Plan.with_template(self, records: Records, edit tables: Tables, source: S
   claim result.is_from(records, tables) and has_grown(old tables, tables)
 
   base = records.cells_of(source)
-  template = Template { source, row: place(records, edit tables, [], source, 0).row }
+  template = Template { source, row: place(records, edit tables, @sharing, [], source, 0).row }
   var considered = Tables.new(records.field_count)
   moves = @possible_moves(records, edit considered, base)
 
@@ -154,7 +189,7 @@ pub fn Plan.with_template(self, records: Records, edit tables: Tables, source: S
     }
   }
 
-  measured(records, tables, templates, placements)
+  @revised(records, tables, templates, placements)
 }
 
 // Returns the records that could gain from a new base, each with the row that it would have.
@@ -165,7 +200,10 @@ fn Plan.possible_moves(
   base: [Cell],
 ) -> List<(Size, Row)> {
   proved require @placements.size == records.count
-  claim every (record, row) in result { row.fits(tables.field_sets, records.row(record), base) }
+  claim every (record, row) in result {
+    row.fits(tables.field_sets, @sharing, records.row(record), base)
+  }
+
   claim has_grown(old tables, tables)
 
   table_size = format.table_size(records.field_count)
@@ -173,7 +211,7 @@ fn Plan.possible_moves(
   for record, placement in @placements {
     has_own_table = @table_users[placement.row.table] == 1
     cells = records.cells_of(record)
-    size = row_size(cells, base)
+    size = row_size(cells, base, @sharing)
     if size < placement.row.size + Int(has_own_table) * table_size {
       moves.push((record, Row { size, table: tables.id_for(cells, base) }))
     }
@@ -202,31 +240,31 @@ pub fn Plan.without_template(
   var placements = copy @placements
   for record, edit placement in placements {
     invariant every done in 0..record {
-      placements[done].fits(records, tables.field_sets, templates, done)
+      placements[done].fits(records, tables.field_sets, @sharing, templates, done)
     }
 
     invariant every left in record..placements.size { placements[left] == @placements[left] }
     invariant has_grown(old tables, tables)
 
     if placement.template == removed {
-      template = heir else closest_template(records, templates, record)
-      placement = place(records, edit tables, templates, record, template)
+      template = heir else closest_template(records, @sharing, templates, record)
+      placement = place(records, edit tables, @sharing, templates, record, template)
     } else if placement.template > removed {
       placement.template -= 1
     }
   }
 
-  measured(records, tables, templates, placements)
+  @revised(records, tables, templates, placements)
 }
 
 // Returns whichever template makes a record's row smallest, or 0 if none helps.
-fn closest_template(records: Records, templates: [Template], record: Size) -> u8 {
+fn closest_template(records: Records, sharing: Sharing, templates: [Template], record: Size) -> u8 {
   claim result <= templates.size
 
   cells = records.cells_of(record)
-  var best = u8(0), best_size = row_size(cells, records.blank())
+  var best = u8(0), best_size = row_size(cells, records.blank(), sharing)
   for index, template in templates {
-    size = row_size(cells, records.cells_of(template.source))
+    size = row_size(cells, records.cells_of(template.source), sharing)
     if size < best_size { (best, best_size) = (u8(index + 1), size) }
   }
 
@@ -236,20 +274,22 @@ fn closest_template(records: Records, templates: [Template], record: Size) -> u8
 fn place(
   records: Records,
   edit tables: Tables,
+  sharing: Sharing,
   templates: [Template],
   record: Size,
   template: u8,
 ) -> Placement {
   proved require record < records.count, template <= templates.size
   proved require every each in templates { each.source < records.count }
-  claim result.template == template and result.fits(records, tables.field_sets, templates, record)
+  claim result.template == template
+    and result.fits(records, tables.field_sets, sharing, templates, record)
   claim has_grown(old tables, tables)
 
   cells = records.cells_of(record)
   base = base_of(records, templates, template)
   Placement {
     template,
-    row: Row { size: row_size(cells, base), table: tables.id_for(cells, base) },
+    row: Row { size: row_size(cells, base, sharing), table: tables.id_for(cells, base) },
   }
 }
 
@@ -266,22 +306,70 @@ pub fn base_of(records: Records, templates: [Template], template: u8) -> [Cell] 
   if template == 0 { records.blank() } else { records.cells_of(templates[template - 1].source) }
 }
 
-// Every plan is made here, so its size is never an estimate or out of date.
-fn measured(
+// Returns a plan with other rows, which has sharing on if this one does.
+fn Plan.revised(
+  self,
   records: Records,
   tables: Tables,
   take templates: List<Template>,
   take placements: List<Placement>,
 ) -> Plan {
-  proved require templates_fit(records, tables.field_sets, templates)
-  proved require placements_fit(records, tables.field_sets, templates, placements)
+  if @sharing.is_on { return shared_anew(records, tables, templates, placements) }
+  measured(records, tables, @sharing, templates, placements)
+}
+
+// Picks the values that these rows should share. Moving one record can tip the choice for a value
+// that others store, so every row is sized again.
+fn shared_anew(
+  records: Records,
+  tables: Tables,
+  take templates: List<Template>,
+  take placements: List<Placement>,
+) -> Plan {
+  sharing = Sharing.of(records, uses_in(records, templates, placements))
+  for edit template in templates {
+    template.row.size = row_size(records.cells_of(template.source), records.blank(), sharing)
+  }
+
+  for record, edit placement in placements {
+    base = base_of(records, templates, placement.template)
+    placement.row.size = row_size(records.cells_of(record), base, sharing)
+  }
+
+  measured(records, tables, sharing, templates, placements)
+}
+
+// Returns how many places in these rows would store each value, by long_number.
+fn uses_in(records: Records, templates: [Template], placements: [Placement]) -> List<Size> {
+  var uses: List<Size> = List.filled(records.long_count() + 1, 0)
+  for template in templates {
+    count_uses(records.cells_of(template.source), records.blank(), edit uses)
+  }
+
+  for record, placement in placements {
+    count_uses(records.cells_of(record), base_of(records, templates, placement.template), edit uses)
+  }
+
+  uses
+}
+
+// Every plan is made here, so its size is never an estimate or out of date.
+fn measured(
+  records: Records,
+  tables: Tables,
+  take sharing: Sharing,
+  take templates: List<Template>,
+  take placements: List<Placement>,
+) -> Plan {
+  proved require templates_fit(records, tables.field_sets, sharing, templates)
+  proved require placements_fit(records, tables.field_sets, sharing, templates, placements)
   proved require placements.size == records.count
   claim result.is_from(records, tables) and result.templates == old templates
-  claim result.placements == old placements
+  claim result.placements == old placements and result.sharing == old sharing
   claim result.table_users.count(users => users > 0) <= old templates.size + old placements.size
 
   var table_users = List.filled(tables.count(), u32(0))
-  var size: Size = format.header_size(0)
+  var size: Size = format.header_size(sharing.values.size) + sharing.size
   for template in templates {
     size += format.template_entry_size + template.row.size
     table_users[template.row.table] += 1
@@ -293,5 +381,5 @@ fn measured(
   }
 
   size += table_users.count(users => users > 0) * format.table_size(records.field_count)
-  Plan { templates, placements, table_users, size, field_sets: tables.field_sets }
+  Plan { templates, placements, table_users, sharing, size, field_sets: tables.field_sets }
 }

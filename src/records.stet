@@ -15,6 +15,11 @@ const max_short_size = 4
 
 pub fn value_size(cell: Cell) -> u32 { u32(cell >> 32) }
 
+// Numbers the different long values from 1. Any other value's number is 0.
+pub fn long_number(cell: Cell) -> Size {
+  if value_size(cell) > max_short_size { Int(u32.wrap(cell)) + 1 } else { 0 }
+}
+
 // Why a record can't be added, or a batch can't be encoded.
 pub type BuildError = wrong_field_count(Size) | too_large
 
@@ -190,6 +195,13 @@ pub fn Records.blank(self) -> [Cell] {
   claim result == @row(-1)
 
   @cells[..@field_count]
+}
+
+pub fn Records.long_count(self) -> Size { @long_values.size }
+
+// Returns the cell that has the given long_number.
+pub fn Records.long_cell(self, number: Size) -> Cell {
+  (u64(@long_values.key_at(number - 1).size) << 32) | u64(number - 1)
 }
 
 pub inline fn Records.append_value(self, cell: Cell, edit output: List<u8>) {

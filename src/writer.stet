@@ -66,19 +66,25 @@ fn Writer.new(records: Records, plan: Plan) -> Writer {
   proved require is_writable(records, plan)
   claim result.has_written(records, plan, 0)
 
-  tables_start =
-    format.record_entry(format.header_size(0), u8(plan.templates.size), u32(records.count))
+  shared_value_count = plan.sharing.values.size
+  header_size = format.header_size(shared_value_count)
+  tables_start = format.record_entry(header_size, u8(plan.templates.size), u32(records.count))
   table_count = plan.table_users.count(users => users > 0)
 
   var output = List<u8>()
   output.reserve(plan.size)
-  output.extend(format.magic)
+  output.extend(if shared_value_count == 0 { format.magic } else { format.sharing_magic })
   output.grow_to(tables_start + table_count * format.table_size(records.field_count), 0)
   output.store_le32(format.size_at, u32(plan.size))
   output.store_le32(format.record_count_at, u32(records.count))
   output.store_le32(format.table_count_at, u32(table_count))
   output.store_le16(format.field_count_at, records.field_count)
   output[format.template_count_at] = u8(plan.templates.size)
+  if shared_value_count > 0 {
+    output.store_le32(format.shared_value_count_at, u32(shared_value_count))
+  }
+
+  parts.append_shared_values(records, plan.sharing, edit output)
 
   Writer {
     output,
@@ -117,17 +123,25 @@ fn Writer.write_row(
 
   spec before = self
   count = parts.gather(cells, base, edit @scratch)
-  proof unfold stored_size(cells, base)
-  (values, width) = parts.append_row(records, @scratch[..count], edit @output)
+  proof unfold stored_size(cells, base, plan.sharing)
+  (values, width) = parts.append_row(records, plan.sharing, @scratch[..count], edit @output)
 
   spec appended = @output
   record = row - plan.templates.size
-  entry = format.header_size(0)
+  entry = format.header_size(plan.sharing.values.size)
     + min(row, plan.templates.size) * format.template_entry_size
     + max(record, 0) * format.record_entry_size
   template = if record >= 0 { some(placement.template) } else { none }
   parts.write_entry(entry, u32(values), table_index, u8(width), template, edit @output)
-  proof parts.cells_stay(appended, @output, records, values, width, stored_at(records, plan, row))
+  proof parts.cells_stay(
+    appended,
+    @output,
+    records,
+    plan.sharing,
+    values,
+    width,
+    stored_at(records, plan, row),
+  )
   prove has_row(@output, records, plan, row, table_index)
   proof row_was_added(before, self, records, plan, row, table_index)
 }

@@ -78,7 +78,7 @@ spec fn has_row(bytes: [u8], records: Records, plan: Plan, row: Int, table_index
     and (row < plan.templates.size
       or layout.byte(bytes, entry + 9) == placement_at(plan, row).template)
     and plan.rows_start(records) <= values - stored.size * width
-    and parts.has_cells(bytes, records, values, width, stored)
+    and parts.has_cells(bytes, records, plan.sharing, values, width, stored)
 }
 
 spec fn Writer.has_table(self, records: Records, plan: Plan, table: Int) -> Bool {
@@ -131,7 +131,7 @@ proof fn row_is_planned(records: Records, plan: Plan, row: Int) {
   require is_writable(records, plan), 0 <= row < row_count(plan)
 
   claim 0 <= source_at(plan, row) < records.count
-  claim placement.fits(records, plan.field_sets, plan.templates, source_at(plan, row))
+  claim placement.fits(records, plan.field_sets, plan.sharing, plan.templates, source_at(plan, row))
   claim rows_size(plan, row + 1) == rows_size(plan, row) + placement.row.size
   claim rows_size(plan, row + 1) <= rows_size(plan, row_count(plan))
 }
@@ -157,7 +157,7 @@ proof fn row_stays(a: [u8], b: [u8], records: Records, plan: Plan, row: Int, tab
 
   entry = entry_at(plan, row)
   (values, width) = (layout.values_start(a, entry), layout.slot_width(a, entry))
-  parts.cells_stay(a, b, records, values, width, stored_at(records, plan, row))
+  parts.cells_stay(a, b, records, plan.sharing, values, width, stored_at(records, plan, row))
 }
 
 proof fn table_was_added(
@@ -287,6 +287,7 @@ proof fn row_reads_back(writer: Writer, records: Records, plan: Plan, row: Int, 
     parts.slot_reads_back(
       bytes,
       records,
+      plan.sharing,
       values,
       width,
       stored_at(records, plan, row),

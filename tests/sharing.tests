@@ -1,0 +1,129 @@
+import bidbatch { Batch }
+import ./helpers { Record, builder_of, read_all, record_of }
+
+// The same records, encoded with sharing off and on.
+data Encoded { off: List<u8>, on: List<u8> }
+
+// Encodes records both ways, and checks the rules that hold for every batch with sharing on.
+fn encode_both(field_count: Size, records: [Record], max_templates: u8 = 16) -> Encoded {
+  builder = builder_of(field_count, records)
+  off = builder.encode(max_templates)
+  on = builder.encode(max_templates, share_values: true)
+  expect read_all(on) == records
+  expect on.size <= off.size and Batch.open(off).shared_value_count == 0
+
+  // Releases from before sharing open only what starts like this.
+  expect on.starts_with("BID1") == (Batch.open(on).shared_value_count == 0)
+  Encoded { off, on }
+}
+
+// Returns how many templates and how many shared values a batch has.
+fn counts(bytes: [u8]) -> (Int, Int) {
+  batch = Batch.open(bytes)
+  (batch.template_count, batch.shared_value_count)
+}
+
+fn pad(number: Int, fill: u8, size: Size) -> Text { "{number}".pad_start(size, fill) }
+
+test "sites, pages and devices that vary apart are each stored once" {
+  records = List.filled_by(1000, i => {
+    values = [pad(i, '0', 8), pad(i % 10, 's', 60), pad(i % 101, 'p', 70), pad(i % 37, 'u', 120)]
+    record_of(values.join(","))
+  })
+
+  Encoded { off, on } = encode_both(4, records)
+  expect off.size == 187_533 and on.size < 60_000
+
+  long_values = Set.of(records.flat_map(record => record[1..].filter_map(value => value)))
+  expect long_values.size == 148
+  for value in long_values { expect on.find_all_bytes(value).size == 1 }
+}
+
+test "two fields of one record share a value, and a part of it isn't matched" {
+  (a40, a39) = ("a".repeat(40), "a".repeat(39))
+  Encoded { off, on } = encode_both(5, [record_of("{a40},{a40},{a39},,-")])
+  expect off.size == 157 and on.size < 157 and counts(on) == (0, 1)
+}
+
+test "short values that are used often are shared, with no templates allowed" {
+  records = List.filled_by(1000, i => record_of(pad(i % 7, 'c', 12)))
+  Encoded { off, on } = encode_both(1, records, 0)
+  expect off.size == 23_020 and on.size < 20_000 and counts(on) == (0, 7)
+}
+
+test "a batch that shares nothing has the same bytes as with sharing off" {
+  Encoded { off, on } = encode_both(2, [record_of("r1,US"), record_of("r2,US")])
+  expect on == off and on.size == 53 and counts(on) == (0, 0)
+}
+
+// The last field is a40 in most records, and then absent, empty and twice b40.
+fn mostly_alike() -> List<Record> {
+  List.filled_by(100, i => {
+    last: Text = match i {
+      96 => "-"
+      97 => ""
+      98 | 99 => "b".repeat(40)
+      else => "a".repeat(40)
+    }
+
+    record_of(pad(i, '0', 8) + ",x".repeat(30) + ",{last}")
+  })
+}
+
+test "a value that only a template stores isn't shared, and sharing doesn't split a table" {
+  Encoded { off, on } = encode_both(32, mostly_alike(), 1)
+  expect off.size == 2241 and on.size < 2241 and counts(on) == (1, 1)
+
+  shared_start = 23 + 9 + 100 * 10 + Int(Batch.open(on).table_count) * 32
+  expect on.le32(shared_start) == 40 and on[shared_start + 4..].starts_with("b".repeat(40))
+  expect Set.of([96, 97, 98, 99].map(record => on.le32(23 + 9 + record * 10 + 4))).size == 1
+}
+
+test "a batch that shares values is refused if it's cut short" {
+  bytes = encode_both(32, mostly_alike(), 1).on
+  for size in 0..19 { expect Batch.open(bytes[..size]) fails :not_a_batch }
+  for size in 19..bytes.size { expect Batch.open(bytes[..size]) fails :wrong_size }
+}
+
+test "no damaged byte of a batch that shares values crashes a reader" {
+  sound = encode_both(32, mostly_alike(), 1).on
+  byte: u8 = each(0, 255)
+  for at in 0..sound.size {
+    var bytes = copy sound
+    bytes[at] = byte
+    batch = Batch.open(bytes) catch _ { continue }
+    for record in 0..batch.record_count {
+      for field in 0..batch.field_count {
+        _ = batch.get(record, field) catch e { expect e == :damaged }
+      }
+    }
+  }
+}
+
+test "a value is shared just when that saves bytes by itself" {
+  (size, uses) = each((5, 14), (6, 8), (7, 6), (8, 5), (9, 4), (10, 4), (11, 3), (16, 3), (17, 2))
+  is_enough = each(false, true)
+  record: Record = List.filled(uses - Int(not is_enough), some(List.filled(size, u8('v'))))
+  Encoded { off, on } = encode_both(record.size, [record])
+  expect counts(on) == (0, Int(is_enough)) and (on.size < off.size) == is_enough
+}
+
+test "values that are absent, empty or no longer than a reference are never shared" {
+  Encoded { off, on } = encode_both(4, List.filled(1000, record_of("-,,a,abcd")), 0)
+  expect on == off
+}
+
+test "sharing may be on with no records, no fields or no values" {
+  field_count = each(0, 1, 5)
+  records: List<Record> = List.filled(each(0, 1, 40), List.filled(field_count, none))
+  Encoded { off, on } = encode_both(field_count, records)
+  expect on == off
+}
+
+// If a reference's slot needed one more bit, this row's 1,000 slots would each need one more byte.
+test "sharing doesn't widen a row's slots" {
+  a32 = "a".repeat(32)
+  record = record_of("{a32},{a32}," + "b".repeat(63) + ",".repeat(997))
+  Encoded { off, on } = encode_both(1000, [record])
+  expect on.size == off.size - 16
+}
