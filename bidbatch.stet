@@ -73,11 +73,7 @@ pub fn Builder.encode(self, max_templates: u8 = 16, share_values: Bool = false) 
   claim if succeeds and max_templates == 0 and not share_values { result.size == @plain_size() }
   claim if @plain_size() < 1 << 31 { succeeds }
 
-  var tables = Tables.new(@records.field_count)
-  var plan = Plan.plain(@records, edit tables)
-  plan = choose.add_templates(@records, edit tables, plan, max_templates)
-  plan = choose.drop_needless_templates(@records, edit tables, plan)
-  if share_values { plan = plan.with_sharing(@records, tables) }
+  plan = choose.best_plan(@records, max_templates, share_values)
   if plan.size > format.max_batch_size { fail :too_large }
   writer.write(@records, plan)
 }

@@ -10,6 +10,31 @@ import ./tables { Tables }
 // The search ends after this many rounds in a row that add nothing.
 const max_misses = 4
 
+pub fn best_plan(records: Records, max_templates: u8, share_values: Bool) -> Plan {
+  var unshared = search(records, max_templates, false)
+  if not share_values { return take unshared.plan }
+
+  var found = search(records, max_templates, true)
+  if found.plan.size <= unshared.plan.size { return take found.plan }
+
+  // The search is greedy, so counting sharing can lead it to a larger batch. Sharing among the
+  // templates that were found without it can't.
+  start = unshared.plan.with_sharing(records, unshared.tables)
+  drop_needless_templates(records, edit unshared.tables, start)
+}
+
+// A plan, and what numbered its tables.
+data Found { plan: Plan, tables: Tables }
+
+fn search(records: Records, max_templates: u8, share_values: Bool) -> Found {
+  var tables = Tables.new(records.field_count)
+  var plan = Plan.plain(records, edit tables)
+  if share_values { plan = plan.with_sharing(records, tables) }
+  plan = add_templates(records, edit tables, plan, max_templates)
+  plan = drop_needless_templates(records, edit tables, plan)
+  Found { plan, tables }
+}
+
 // Adds templates one at a time, and keeps each only if the whole batch gets smaller.
 pub fn add_templates(
   records: Records,
@@ -88,6 +113,7 @@ fn try_dropping(records: Records, edit tables: Tables, plan: Plan, template: u8)
   if closest.size <= plan.size { return closest }
   heir = try heirs.find(records, tables, plan, template, closest)
   trial = plan.without_template(records, edit tables, template, heir)
-  if trial.size > plan.size { panic("an heir's price is exact") }
-  trial
+  if trial.size <= plan.size { return trial }
+  if not plan.sharing.is_on { panic("with sharing off, an heir's price is exact") }
+  none
 }

@@ -1,5 +1,6 @@
 // Looks for an heir: one template, or the lack of one, that could take all the records of another.
 // Each is priced from those orphans alone, since a plan would take a pass over the whole batch.
+// With sharing on, that's an estimate, because an heir may change which values are shared.
 
 import ./format
 import ./plan { Plan, base_of }

@@ -1,4 +1,5 @@
 import bidbatch { Batch, Builder }
+import random
 
 // The plain version of a record, and a list of them is the plain version of a batch.
 pub type Record = List<List<u8>?>
@@ -27,4 +28,37 @@ pub fn read_all(bytes: [u8]) -> List<Record> {
   List.filled_by(batch.record_count, record => {
     List.filled_by(batch.field_count, field => batch.get(record, field).map(value => copy value))
   })
+}
+
+// Makes records from a text such as "a8 b3 | a8 c2", where a8 is eight bytes of "a". Any other
+// fields are absent.
+pub fn records_of_runs(field_count: Size, text: Str) -> List<Record> {
+  text.split('|').map(line => {
+    var record: Record = line.words().map(run => {
+      some(List.filled(run[1..].to_int() else panic("a run has a size"), run[0]))
+    })
+
+    record.grow_to(field_count, none)
+    record
+  })
+}
+
+pub type FieldCount = Int where 1 <= it <= 70
+pub type RecordCount = Int where 0 <= it <= 60
+
+// Makes a few families of records, each with changes at random. A change may drop a field.
+pub fn similar_records(seed: u32, field_count: Size, count: Size) -> List<Record> {
+  var rng = random.new(seed)
+  families =
+    List.filled_by(1 + rng.below(5), _ => List.filled_by(field_count, _ => any_value(edit rng)))
+  change_rate = rng.float() / 2.0
+  List.filled_by(count, _ => {
+    family = families[rng.below(families.size)]
+    family.map(value => if rng.chance(change_rate) { any_value(edit rng) } else { value })
+  })
+}
+
+fn any_value(edit rng: random.Rng) -> List<u8>? {
+  if rng.chance(0.25) { return none }
+  List.filled([0, 1, 4, 5, 20, 130][rng.below(6)], u8(rng.below(3)))
 }

@@ -1,5 +1,10 @@
 import bidbatch { Batch }
-import ./helpers { Record, builder_of, read_all, record_of }
+import random
+import ./helpers {
+  FieldCount, Record, RecordCount, builder_of, read_all, record_of, records_of_runs,
+  similar_records,
+}
+import ./layout { expect_layout }
 
 // The same records, encoded with sharing off and on.
 data Encoded { off: List<u8>, on: List<u8> }
@@ -11,6 +16,12 @@ fn encode_both(field_count: Size, records: [Record], max_templates: u8 = 16) -> 
   on = builder.encode(max_templates, share_values: true)
   expect read_all(on) == records
   expect on.size <= off.size and Batch.open(off).shared_value_count == 0
+
+  expect_layout(on, records, share_values: true)
+
+  template_count = Batch.open(on).template_count
+  expect template_count <= max_templates
+  if template_count > 0 { expect on.size < builder.encode(0, share_values: true).size }
 
   // Releases from before sharing open only what starts like this.
   expect on.starts_with("BID1") == (Batch.open(on).shared_value_count == 0)
@@ -54,6 +65,13 @@ test "short values that are used often are shared, with no templates allowed" {
 test "a batch that shares nothing has the same bytes as with sharing off" {
   Encoded { off, on } = encode_both(2, [record_of("r1,US"), record_of("r2,US")])
   expect on == off and on.size == 53 and counts(on) == (0, 0)
+}
+
+test "a template that only paid without sharing isn't added" {
+  rest = "a".repeat(1000) + ",-".repeat(253)
+  Encoded { off, on } = encode_both(255, [record_of("r1,{rest}"), record_of("r2,{rest}")])
+  expect off.size == 1822 and counts(off) == (1, 0)
+  expect on.size < 1400 and counts(on) == (0, 1)
 }
 
 // The last field is a40 in most records, and then absent, empty and twice b40.
@@ -126,4 +144,58 @@ test "sharing doesn't widen a row's slots" {
   record = record_of("{a32},{a32}," + "b".repeat(63) + ",".repeat(997))
   Encoded { off, on } = encode_both(1000, [record])
   expect on.size == off.size - 16
+}
+
+// Counting sharing, the search ends at 196, 281 and 299 bytes. The templates that are found without
+// it do better. In the last case, one of those is needless once values are shared.
+test "sharing doesn't lead the search to a larger batch" {
+  (field_count, sizes, text) = each(
+    (3, (193, 193), "a120 c6 f3 | a120 d3 f3"),
+    (6, (280, 264), "a15 c32 e32 | a15 c32 e32 | b32 c32 f32 | a15 d6 f32"),
+    (
+      6,
+      (298, 281),
+      """
+        b15 c15 e6 | a32 c15 f32 | b15 d6 e6 | b15 c15 f32 | a32 d6 f32 | b15 c15 f32 | a32 c15 f32
+        """,
+    ),
+  )
+  Encoded { off, on } = encode_both(field_count, records_of_runs(field_count, text))
+  expect (off.size, on.size) == sizes
+}
+
+// These sizes are near the line, so one record's move often changes what others share.
+test "small batches of a few values keep every rule of sharing" {
+  (field_count, max_templates) = each((3, 1), (3, 16), (12, 2), (24, 16))
+  for seed in 0..400 {
+    var rng = random.new(seed)
+    runs = ["a8", "a120", "b15", "b32", "c3", "c6"]
+    lines = List.filled_by(2 + rng.below(14), _ => {
+      List.filled_by(3, field => runs[field + rng.below(4)]).join(" ")
+    })
+
+    _ = encode_both(field_count, records_of_runs(field_count, lines.join("|")), u8(max_templates))
+  }
+}
+
+test "batches of similar records keep every rule of sharing" (
+  seed: u32,
+  field_count: FieldCount,
+  count: RecordCount,
+  max_templates: u8,
+) {
+  _ = encode_both(field_count, similar_records(seed, field_count, count), max_templates)
+}
+
+test "sharing works with tables of either width" {
+  field_count = each(255, 256, 300)
+  (templates, shared) = counts(encode_both(field_count, similar_records(1, field_count, 20)).on)
+  expect templates > 0 and shared > 0
+}
+
+test "the same records and options give the same bytes, whatever was encoded before" (seed: u32) {
+  records = similar_records(seed, 8, 50)
+  Encoded { off, on } = encode_both(8, records)
+  builder = builder_of(8, records)
+  expect builder.encode(share_values: true) == on and builder.encode() == off
 }

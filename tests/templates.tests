@@ -1,6 +1,9 @@
 import bidbatch { Batch }
 import random
-import ./helpers { Record, builder_of, read_all, record_of }
+import ./helpers {
+  FieldCount, Record, RecordCount, builder_of, read_all, record_of, records_of_runs,
+  similar_records,
+}
 import ./layout { expect_layout }
 
 // Encodes records, and checks the rules that hold for every batch.
@@ -62,19 +65,6 @@ test "a template isn't charged for tables that are already in use" {
   expect Batch.open(checked_encode(100, records)).template_count == 2
 }
 
-// Makes records from a text such as "a8 b3 | a8 c2", where a8 is eight bytes of "a". Any other
-// fields are absent.
-fn records_of_runs(field_count: Size, text: Str) -> List<Record> {
-  text.split('|').map(line => {
-    var record: Record = line.words().map(run => {
-      some(List.filled(run[1..].to_int() else panic("a run has a size"), run[0]))
-    })
-
-    record.grow_to(field_count, none)
-    record
-  })
-}
-
 test "a template is dropped if dropping another has made it needless" {
   records = records_of_runs(3, """
     a8 a50 b30 | b15 b30 a50 | a8 b30 c50 | a8 a50 b30 | b15 a50 b30 | b15 c3 a50 |
@@ -117,26 +107,6 @@ test "small batches of a few values keep every rule" {
 
     _ = checked_encode(field_count, records_of_runs(field_count, lines.join("|")))
   }
-}
-
-type FieldCount = Int where 1 <= it <= 70
-type RecordCount = Int where 0 <= it <= 60
-
-// Makes a few families of records, each with changes at random. A change may drop a field.
-fn similar_records(seed: u32, field_count: Size, count: Size) -> List<Record> {
-  var rng = random.new(seed)
-  families =
-    List.filled_by(1 + rng.below(5), _ => List.filled_by(field_count, _ => any_value(edit rng)))
-  change_rate = rng.float() / 2.0
-  List.filled_by(count, _ => {
-    family = families[rng.below(families.size)]
-    family.map(value => if rng.chance(change_rate) { any_value(edit rng) } else { value })
-  })
-}
-
-fn any_value(edit rng: random.Rng) -> List<u8>? {
-  if rng.chance(0.25) { return none }
-  List.filled([0, 1, 4, 5, 20, 130][rng.below(6)], u8(rng.below(3)))
 }
 
 test "batches of similar records keep every rule" (
