@@ -81,3 +81,31 @@ test "sampling comes within 10% of trying every record" {
   plan = add_templates(held, edit tables, plan, 16)
   expect plan.size * 100 <= size_by_trying_all(held, 16) * 110
 }
+
+// The templates are added whether or not they pay, so that records move in all sorts of ways.
+test "counting only the moved records gives the same plan as counting them all" {
+  for seed in 0..500 {
+    var rng = random.new(seed), held = Records.new(3)
+    values = [8, 120, 15, 32, 6].map(size => "x".repeat(size))
+    for _ in 0..4 + rng.below(10) {
+      var record = List<[u8]?>()
+      for field in 0..3 { record.push(values[field + rng.below(3)].bytes) }
+      held.add(record)
+    }
+
+    var tables = Tables.new(held.field_count)
+    var plan = Plan.plain(held, edit tables)
+    plan = plan.with_sharing(held, tables)
+    for step in 0..8 {
+      plan = if step < 4 {
+        plan.with_template(held, edit tables, rng.below(held.count))
+      } else {
+        plan.without_template(held, edit tables, u8(1 + rng.below(plan.templates.size)), none)
+      }
+
+      recounted = plan.with_sharing(held, tables)
+      expect plan.sharing.uses == recounted.sharing.uses
+      expect plan.placements == recounted.placements and plan.size == recounted.size
+    }
+  }
+}

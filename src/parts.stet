@@ -3,7 +3,7 @@
 
 import ./format
 import ./layout
-import ./records { Cell, Records, absent, value_size }
+import ./records { Cell, Records, absent, long_number, value_size }
 import ./rows { stored_cells, values_size, width_of }
 import ./sharing { Sharing }
 import ./tables { FieldSet, differences }
@@ -17,11 +17,21 @@ pub spec fn differ_only_in(a: [u8], b: [u8], from: Int, to: Int) -> Bool {
   a.size == b.size and agree(a, b, 0, from) and agree(a, b, to, a.size)
 }
 
-pub fn append_shared_values(records: Records, sharing: Sharing, edit output: List<u8>) {
+// Appends the shared values, and returns the reference to each, by long_number.
+pub fn append_shared_values(
+  records: Records,
+  sharing: Sharing,
+  edit output: List<u8>,
+) -> List<u32> {
+  start = output.size
+  var references = List.filled(sharing.uses.size, u32(0))
   for cell in sharing.values {
     output.put_le32(value_size(cell))
+    references[long_number(cell)] = u32(output.size - start)
     records.append_value(cell, edit output)
   }
+
+  references
 }
 
 // Puts the cells that differ from the base at the start of `stored`, and returns how many there
@@ -53,12 +63,12 @@ pub spec fn slot_for(stored: [Cell], sharing: Sharing, index: Int) -> Int {
     + Int(stored.get(index) is some(cell) and (cell == absent or sharing.has(cell)))
 }
 
-spec fn bytes_in_row(records: Records, sharing: Sharing, cell: Cell) -> [u8] {
-  if sharing.has(cell) {
-    u32.wrap(sharing.reference(cell)).le_bytes()
-  } else {
-    records.bytes_of(cell)
-  }
+spec fn reference_to(references: [u32], cell: Cell) -> u32 {
+  references.get(long_number(cell)) else 0
+}
+
+spec fn bytes_in_row(records: Records, sharing: Sharing, references: [u32], cell: Cell) -> [u8] {
+  if sharing.has(cell) { reference_to(references, cell).le_bytes() } else { records.bytes_of(cell) }
 }
 
 // The slots and values of these cells are around the position `values`.
@@ -66,6 +76,7 @@ pub spec fn has_cells(
   bytes: [u8],
   records: Records,
   sharing: Sharing,
+  references: [u32],
   values: Int,
   width: Int,
   stored: [Cell],
@@ -78,7 +89,7 @@ pub spec fn has_cells(
       layout.slot(bytes, values, width, index + 1) == slot_for(stored, sharing, index)
         and appears_at(
           bytes,
-          bytes_in_row(records, sharing, stored[index]),
+          bytes_in_row(records, sharing, references, stored[index]),
           values + offset(stored, sharing, index),
         )
     }
@@ -88,6 +99,7 @@ pub spec fn has_cells(
 pub inline fn append_row(
   records: Records,
   sharing: Sharing,
+  references: [u32],
   stored: [Cell],
   edit output: List<u8>,
 ) -> (Size, Int) {
@@ -97,7 +109,7 @@ pub inline fn append_row(
     and result.0 == old output.size + stored.size * result.1
   claim output.size == result.0 + values_size(stored, sharing)
   claim agree(old output, output, 0, old output.size)
-  claim has_cells(output, records, sharing, result.0, result.1, stored)
+  claim has_cells(output, records, sharing, references, result.0, result.1, stored)
 
   width = format.slot_width(stored.sum(cell => Int(sharing.size_in_row(cell))))
   output.grow_by(stored.size * width, 0)
@@ -112,7 +124,7 @@ pub inline fn append_row(
     invariant every done in 0..index {
       appears_at(
         output,
-        bytes_in_row(records, sharing, stored[done]),
+        bytes_in_row(records, sharing, references, stored[done]),
         values + offset(stored, sharing, done),
       )
     }
@@ -120,7 +132,7 @@ pub inline fn append_row(
     spec before = output
     is_shared = sharing.has(cell)
     if is_shared {
-      output.put_le32(u32(sharing.reference(cell)))
+      output.put_le32(references[long_number(cell)])
     } else {
       records.append_value(cell, edit output)
     }
@@ -231,13 +243,14 @@ pub proof fn cells_stay(
   b: [u8],
   records: Records,
   sharing: Sharing,
+  references: [u32],
   values: Int,
   width: Int,
   stored: [Cell],
 ) {
-  require has_cells(a, records, sharing, values, width, stored)
+  require has_cells(a, records, sharing, references, values, width, stored)
   require agree(a, b, values - stored.size * width, a.size)
-  claim has_cells(b, records, sharing, values, width, stored)
+  claim has_cells(b, records, sharing, references, values, width, stored)
 }
 
 // A slot that was written gives its cell's value.
@@ -245,12 +258,14 @@ pub proof fn slot_reads_back(
   bytes: [u8],
   records: Records,
   sharing: Sharing,
+  references: [u32],
   values: Int,
   width: Int,
   stored: [Cell],
   index: Int,
 ) {
-  require has_cells(bytes, records, sharing, values, width, stored), 0 <= index < stored.size
+  require has_cells(bytes, records, sharing, references, values, width, stored),
+    0 <= index < stored.size
   require records.knows(stored[index]), layout.tables_end(bytes) <= values - stored.size * width
   claim layout.slot_value(bytes, values, width, index + 1) == records.value_of(stored[index])
   claim layout.is_sound_slot(bytes, values, width, index + 1)

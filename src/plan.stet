@@ -1,10 +1,12 @@
 // Says how a batch will be laid out, and exactly how many bytes that takes.
 
+part plan_sharing
+
 import ./format
 import ./layout
 import ./records { Cell, Records }
-import ./rows { row_size, stored_size }
-import ./sharing { Sharing, count_uses }
+import ./rows { count_row, row_size, stored_size }
+import ./sharing { Sharing }
 import ./tables { FieldSet, TableId, Tables, are_distinct, differences }
 
 // How a record or a template is stored. The size is that of its slots and values.
@@ -147,11 +149,6 @@ pub fn Plan.plain(records: Records, edit tables: Tables) -> Plan {
   }
 
   measured(records, tables, sharing, [], placements)
-}
-
-// Returns this plan with sharing on. Each record keeps its template and its table.
-pub fn Plan.with_sharing(self, records: Records, tables: Tables) -> Plan {
-  shared_anew(records, tables, @templates, @placements)
 }
 
 // Returns this plan with a template made from the given record, and given to the records that seem
@@ -304,53 +301,6 @@ pub fn base_of(records: Records, templates: [Template], template: u8) -> [Cell] 
   claim result == inherited_cells(records, templates, template)
 
   if template == 0 { records.blank() } else { records.cells_of(templates[template - 1].source) }
-}
-
-// Returns a plan with other rows, which has sharing on if this one does.
-fn Plan.revised(
-  self,
-  records: Records,
-  tables: Tables,
-  take templates: List<Template>,
-  take placements: List<Placement>,
-) -> Plan {
-  if @sharing.is_on { return shared_anew(records, tables, templates, placements) }
-  measured(records, tables, @sharing, templates, placements)
-}
-
-// Picks the values that these rows should share. Moving one record can tip the choice for a value
-// that others store, so every row is sized again.
-fn shared_anew(
-  records: Records,
-  tables: Tables,
-  take templates: List<Template>,
-  take placements: List<Placement>,
-) -> Plan {
-  sharing = Sharing.of(records, uses_in(records, templates, placements))
-  for edit template in templates {
-    template.row.size = row_size(records.cells_of(template.source), records.blank(), sharing)
-  }
-
-  for record, edit placement in placements {
-    base = base_of(records, templates, placement.template)
-    placement.row.size = row_size(records.cells_of(record), base, sharing)
-  }
-
-  measured(records, tables, sharing, templates, placements)
-}
-
-// Returns how many places in these rows would store each value, by long_number.
-fn uses_in(records: Records, templates: [Template], placements: [Placement]) -> List<Size> {
-  var uses: List<Size> = List.filled(records.long_count() + 1, 0)
-  for template in templates {
-    count_uses(records.cells_of(template.source), records.blank(), edit uses)
-  }
-
-  for record, placement in placements {
-    count_uses(records.cells_of(record), base_of(records, templates, placement.template), edit uses)
-  }
-
-  uses
 }
 
 // Every plan is made here, so its size is never an estimate or out of date.

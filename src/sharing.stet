@@ -5,54 +5,46 @@ import ./records { Cell, Records, long_number, value_size }
 
 pub type Sharing {
   pub readonly is_on: Bool,
-  pub readonly values: List<Cell>,  // In the order that they're written.
+  pub readonly uses: List<Int>,     // How many places store each value, by long_number.
+  pub readonly values: List<Cell>,  // The ones that are shared.
   pub readonly size: Size,          // Of those values, each with its size before it.
-  references: List<Size>,           // By long_number. It's 0 for a value that isn't shared.
+  is_shared: List<Bool>,            // By long_number.
 }
 
 pub fn Sharing.off() -> Sharing {
-  Sharing { is_on: false, values: [], size: 0, references: [] }
+  Sharing { is_on: false, uses: [], values: [], size: 0, is_shared: [] }
 }
 
 // A value has to pay by itself for the longer header too, so that sharing can never cost space.
-fn is_worth_sharing(size: u32, uses: Size) -> Bool {
+fn is_worth_sharing(size: u32, uses: Int) -> Bool {
   overhead = format.size_prefix + format.long_header_size - format.short_header_size
   overhead + Int(size) + uses * format.reference_size < uses * size
 }
 
-// Shares each value that's worth it. `uses` says how many places would store each, by long_number.
-pub fn Sharing.of(records: Records, uses: [Size]) -> Sharing {
-  var values = List<Cell>(), size: Size = 0
-  var references: List<Size> = List.filled(uses.size, 0)
+// Shares each value that's worth it.
+pub fn Sharing.of(records: Records, take uses: List<Int>) -> Sharing {
+  var values = List<Cell>(), size: Size = 0, is_shared = List.filled(uses.size, false)
   for number in 1..uses.size {
     // Most values are used once, and this saves looking them up.
     if uses[number] < 2 { continue }
     cell = records.long_cell(number)
     if not is_worth_sharing(value_size(cell), uses[number]) { continue }
     values.push(cell)
-    references[number] = size + format.size_prefix
+    is_shared[number] = true
     size += format.size_prefix + Int(value_size(cell))
   }
 
-  Sharing { is_on: true, values, size, references }
+  Sharing { is_on: true, uses, values, size, is_shared }
 }
 
-// Counts a use of each cell that differs from its base.
-pub fn count_uses(cells: [Cell], base: [Cell], edit uses: List<Size>) {
-  require cells.size == base.size
-
-  for field, cell in cells {
-    if cell != base[field] { uses[long_number(cell)] += 1 }
-  }
-}
-
-// Returns what a row has in place of a shared value, or 0 if the value isn't shared.
-pub inline fn Sharing.reference(self, cell: Cell) -> Size {
-  @references.get(long_number(cell)) else 0
-}
-
-pub inline fn Sharing.has(self, cell: Cell) -> Bool { @reference(cell) != 0 }
+pub inline fn Sharing.has(self, cell: Cell) -> Bool { @is_shared.get(long_number(cell)) == true }
 
 pub inline fn Sharing.size_in_row(self, cell: Cell) -> u32 {
   if @has(cell) { format.reference_size } else { value_size(cell) }
+}
+
+// Says whether both make the same choice for each value that's marked, by long_number.
+pub fn Sharing.agrees_with(self, other: Sharing, is_marked: [Bool]) -> Bool {
+  @values.all(cell => other.has(cell) or not is_marked[long_number(cell)])
+    and other.values.all(cell => @has(cell) or not is_marked[long_number(cell)])
 }

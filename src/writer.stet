@@ -59,6 +59,7 @@ type Writer {
   tables_start: Size,
   tables_written: u32,
   table_indexes: List<u32?>,  // By TableId, for the tables that have been written.
+  references: List<u32>,      // To the shared values, by long_number.
   scratch: List<Cell>,
 }
 
@@ -84,13 +85,14 @@ fn Writer.new(records: Records, plan: Plan) -> Writer {
     output.store_le32(format.shared_value_count_at, u32(shared_value_count))
   }
 
-  parts.append_shared_values(records, plan.sharing, edit output)
+  references = parts.append_shared_values(records, plan.sharing, edit output)
 
   Writer {
     output,
     tables_start,
     tables_written: 0,
     table_indexes: List.filled(plan.table_users.size, none),
+    references,
     scratch: List.filled(records.field_count, absent),
   }
 }
@@ -124,7 +126,8 @@ fn Writer.write_row(
   spec before = self
   count = parts.gather(cells, base, edit @scratch)
   proof unfold stored_size(cells, base, plan.sharing)
-  (values, width) = parts.append_row(records, plan.sharing, @scratch[..count], edit @output)
+  (values, width) =
+    parts.append_row(records, plan.sharing, @references, @scratch[..count], edit @output)
 
   spec appended = @output
   record = row - plan.templates.size
@@ -138,11 +141,12 @@ fn Writer.write_row(
     @output,
     records,
     plan.sharing,
+    @references,
     values,
     width,
     stored_at(records, plan, row),
   )
-  prove has_row(@output, records, plan, row, table_index)
+  prove has_row(@output, records, plan, @references, row, table_index)
   proof row_was_added(before, self, records, plan, row, table_index)
 }
 

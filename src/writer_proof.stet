@@ -66,7 +66,14 @@ spec fn has_header(bytes: [u8], records: Records, plan: Plan) -> Bool {
     and layout.template_count(bytes) == plan.templates.size
 }
 
-spec fn has_row(bytes: [u8], records: Records, plan: Plan, row: Int, table_index: Int) -> Bool {
+spec fn has_row(
+  bytes: [u8],
+  records: Records,
+  plan: Plan,
+  references: [u32],
+  row: Int,
+  table_index: Int,
+) -> Bool {
   opaque
 
   require 0 <= row < row_count(plan)
@@ -78,7 +85,7 @@ spec fn has_row(bytes: [u8], records: Records, plan: Plan, row: Int, table_index
     and (row < plan.templates.size
       or layout.byte(bytes, entry + 9) == placement_at(plan, row).template)
     and plan.rows_start(records) <= values - stored.size * width
-    and parts.has_cells(bytes, records, plan.sharing, values, width, stored)
+    and parts.has_cells(bytes, records, plan.sharing, references, values, width, stored)
 }
 
 spec fn Writer.has_table(self, records: Records, plan: Plan, table: Int) -> Bool {
@@ -98,7 +105,7 @@ spec fn Writer.has_row(self, records: Records, plan: Plan, row: Int) -> Bool {
   require 0 <= row < row_count(plan)
 
   @table_indexes.get(placement_at(plan, row).row.table) is some(some(index))
-    and has_row(@output, records, plan, row, index)
+    and has_row(@output, records, plan, @references, row, index)
 }
 
 // The output has the header, the first rows with their entries and tables, and room for the rest.
@@ -149,15 +156,32 @@ proof fn header_stays(a: [u8], b: [u8], records: Records, plan: Plan) {
   claim has_header(b, records, plan)
 }
 
-proof fn row_stays(a: [u8], b: [u8], records: Records, plan: Plan, row: Int, table_index: Int) {
-  require 0 <= row < row_count(plan), has_row(a, records, plan, row, table_index)
+proof fn row_stays(
+  a: [u8],
+  b: [u8],
+  records: Records,
+  plan: Plan,
+  references: [u32],
+  row: Int,
+  table_index: Int,
+) {
+  require 0 <= row < row_count(plan), has_row(a, records, plan, references, row, table_index)
   require agree(a, b, entry_at(plan, row), entry_at(plan, row + 1))
   require agree(a, b, plan.rows_start(records), a.size)
-  claim has_row(b, records, plan, row, table_index)
+  claim has_row(b, records, plan, references, row, table_index)
 
   entry = entry_at(plan, row)
   (values, width) = (layout.values_start(a, entry), layout.slot_width(a, entry))
-  parts.cells_stay(a, b, records, plan.sharing, values, width, stored_at(records, plan, row))
+  parts.cells_stay(
+    a,
+    b,
+    records,
+    plan.sharing,
+    references,
+    values,
+    width,
+    stored_at(records, plan, row),
+  )
 }
 
 proof fn table_was_added(
@@ -175,6 +199,7 @@ proof fn table_was_added(
   require 0 <= added < plan.field_sets.size, start + size <= plan.rows_start(records)
   require plan.table_users[added] > 0, before.table_indexes[added] is none
   require after.scratch.size == before.scratch.size, after.tables_start == before.tables_start
+  require after.references == before.references
   require after.tables_written == before.tables_written + 1
   require after.table_indexes
     == before.table_indexes.with_item_at(added, some(before.tables_written))
@@ -198,7 +223,7 @@ proof fn table_was_added(
 
   prove every row in 0..rows { after.has_row(records, plan, row) } by {
     index = before.table_indexes[placement_at(plan, row).row.table] else 0
-    row_stays(before.output, after.output, records, plan, row, index)
+    row_stays(before.output, after.output, records, plan, before.references, row, index)
   }
 }
 
@@ -214,12 +239,13 @@ proof fn row_was_added(
     before.has_written(records, plan, added),
     added < row_count(plan)
   require after.scratch.size == before.scratch.size, after.tables_start == before.tables_start
+  require after.references == before.references
   require after.tables_written == before.tables_written, after.table_indexes == before.table_indexes
   require after.output.size == plan.rows_start(records) + rows_size(plan, added + 1)
   require agree(before.output, after.output, 0, entry_at(plan, added))
   require agree(before.output, after.output, entry_at(plan, added + 1), before.output.size)
   require after.table_indexes.get(placement_at(plan, added).row.table) == some(some(table_index))
-  require has_row(after.output, records, plan, added, table_index)
+  require has_row(after.output, records, plan, before.references, added, table_index)
   claim after.has_written(records, plan, added + 1)
 
   header_stays(before.output, after.output, records, plan)
@@ -236,7 +262,7 @@ proof fn row_was_added(
 
   prove every row in 0..added { after.has_row(records, plan, row) } by {
     index = before.table_indexes[placement_at(plan, row).row.table] else 0
-    row_stays(before.output, after.output, records, plan, row, index)
+    row_stays(before.output, after.output, records, plan, before.references, row, index)
   }
 }
 
@@ -288,6 +314,7 @@ proof fn row_reads_back(writer: Writer, records: Records, plan: Plan, row: Int, 
       bytes,
       records,
       plan.sharing,
+      writer.references,
       values,
       width,
       stored_at(records, plan, row),
