@@ -5,7 +5,7 @@ part plan_sharing
 import ./format
 import ./layout
 import ./records { Cell, Records }
-import ./rows { count_row, row_size, stored_size }
+import ./rows { count_row, least_row_size, row_size, stored_size }
 import ./sharing { Sharing }
 import ./tables { FieldSet, TableId, Tables, are_distinct, differences }
 
@@ -208,8 +208,10 @@ fn Plan.possible_moves(
   for record, placement in @placements {
     has_own_table = @table_users[placement.row.table] == 1
     cells = records.cells_of(record)
+    limit = placement.row.size + Int(has_own_table) * table_size
+    if @sharing.is_on and least_row_size(cells, base, @sharing) >= limit { continue }
     size = row_size(cells, base, @sharing)
-    if size < placement.row.size + Int(has_own_table) * table_size {
+    if size < limit {
       moves.push((record, Row { size, table: tables.id_for(cells, base) }))
     }
   }
@@ -254,14 +256,14 @@ pub fn Plan.without_template(
   @revised(records, tables, templates, placements)
 }
 
-// Returns whichever template makes a record's row smallest, or 0 if none helps.
+// Returns whichever template could make a record's row smallest, or 0 if none helps.
 fn closest_template(records: Records, sharing: Sharing, templates: [Template], record: Size) -> u8 {
   claim result <= templates.size
 
   cells = records.cells_of(record)
-  var best = u8(0), best_size = row_size(cells, records.blank(), sharing)
+  var best = u8(0), best_size = least_row_size(cells, records.blank(), sharing)
   for index, template in templates {
-    size = row_size(cells, records.cells_of(template.source), sharing)
+    size = least_row_size(cells, records.cells_of(template.source), sharing)
     if size < best_size { (best, best_size) = (u8(index + 1), size) }
   }
 

@@ -72,6 +72,25 @@ fn shared_row_size(cells: [Cell], base: [Cell], sharing: Sharing) -> Size {
   format.row_size(u16(slot_count), value_bytes)
 }
 
+// Returns a row's size with sharing off. With it on, this is the least that the row could take, if
+// every long value was shared. That needs no lookups, so it's as quick as with sharing off.
+pub inline fn least_row_size(cells: [Cell], base: [Cell], sharing: Sharing) -> Size {
+  if sharing.is_on { all_shared_row_size(cells, base) } else { unshared_row_size(cells, base) }
+}
+
+simd fn all_shared_row_size(cells: [Cell], base: [Cell]) -> Size {
+  require cells.size == base.size, cells.size <= u16.max_value()
+
+  var slot_count = 0, value_bytes = 0
+  for field, cell in cells {
+    differs = cell != base[field]
+    slot_count += Int(differs)
+    value_bytes += if differs { min(Int(value_size(cell)), format.reference_size) } else { 0 }
+  }
+
+  format.row_size(u16(slot_count), value_bytes)
+}
+
 // Adds `change` to a value's uses for each place where a row stores it.
 pub fn count_row(cells: [Cell], base: [Cell], change: Int, edit uses: List<Int>) {
   require cells.size == base.size

@@ -43,16 +43,21 @@ pub fn batch_size(records: [Record], bases: [Record], choices: [Int], is_on: Boo
 }
 
 // The batch would be larger without any one template, whether its records each took their smallest
-// row, or all went to one other template, or to none.
+// row, or all went to one other template, or to none. With sharing on, a record compares its rows
+// as if every value of over 4 bytes was shared.
 pub fn expect_templates_pay(records: [Record], bases: [Record], choices: [Int], is_on: Bool) {
   size = batch_size(records, bases, choices, is_on)
-  shared = shared_values(records, bases, choices, is_on)
+  long_values = Set.of(
+    records
+      .flat_map(record => record.filter_map(value => value))
+      .filter(value => is_on and value.size > 4)
+  )
   for dropped in 1..bases.size {
     var rest = copy bases
     _ = rest.remove(dropped)
     closest = List.filled_by(records.size, index => {
       if choices[index] != dropped { return choices[index] - Int(choices[index] > dropped) }
-      rest.find_min_by(base => row_size(records[index], base, shared))
+      rest.find_min_by(base => row_size(records[index], base, long_values))
         else panic("there's always a base")
     })
 
