@@ -11,8 +11,9 @@ const records_per_run = 100_000
 
 type Request = List<Text?>
 
-// A few sites send most requests. 30 fields depend on the site, and the rest on the visitor.
-fn make_request(edit rng: random.Rng) -> Request {
+// A few sites send most requests. 30 fields depend on the site, and the rest on the visitor. In
+// a mixed request, the page, the device and the city each vary widely, and apart from the site.
+fn make_request(edit rng: random.Rng, is_mixed: Bool) -> Request {
   site = rng.below(1 + rng.below(site_count))
   var site_rng = random.new(site)
   var request: Request = List.filled_by(30, field => {
@@ -28,7 +29,18 @@ fn make_request(edit rng: random.Rng) -> Request {
   for size in [3, 2] { request.push("{country}".repeat(size)) }
   request.push("{rng.below(5)}.50")
   request.push(if rng.chance(0.3) { some("deal-{site}") } else { none })
+  if is_mixed {
+    request[31] = one_of(edit rng, 300, 'p', 70)
+    request[33] = one_of(edit rng, 100, 'u', 120)
+    request[36] = one_of(edit rng, 50, 'c', 12)
+  }
+
   request
+}
+
+// Returns one of several values of the given size. The first are the likeliest.
+fn one_of(edit rng: random.Rng, count: Size, fill: u8, size: Size) -> Text {
+  "{rng.below(1 + rng.below(count))}".pad_start(size, fill)
 }
 
 fn digits(edit rng: random.Rng, size: Size) -> Text {
@@ -45,9 +57,9 @@ fn time<E>(rounds: Int, operations: Int, work: fn() fails E) -> Text fails E {
   (seconds * 1e9 / F64(rounds * operations)).to_fixed(1)
 }
 
-fn run(count: Size) {
+fn run(count: Size, is_mixed: Bool, share_values: Bool) {
   var rng = random.new(1)
-  requests = List.filled_by(count, _ => make_request(edit rng))
+  requests = List.filled_by(count, _ => make_request(edit rng, is_mixed))
   var plain = List<List<[u8]?>>()
   for request in requests {
     var values = List<[u8]?>()
@@ -65,7 +77,7 @@ fn run(count: Size) {
     for values in plain { builder.add(values) }
   })
 
-  encode_time = time(rounds, count, () => { bytes = builder.encode() })
+  encode_time = time(rounds, count, () => { bytes = builder.encode(16, share_values) })
   batch = Batch.open(bytes)
   for record, values in plain {
     for field, value in values {
@@ -84,10 +96,14 @@ fn run(count: Size) {
   })
 
   if total != plain_total { panic("the timed reads disagree") }
-  Console.print("{count} records, {batch.template_count} templates, {batch.table_count} tables")
+  (kind, sharing) =
+    (if is_mixed { "mixed" } else { "similar" }, if share_values { "on" } else { "off" })
+  plain_size = builder.encode(0, share_values).size
+  Console.print("{count} {kind} records, with sharing {sharing}")
   Console.print(
-    "  bytes a record: {bytes.size / count}, or {builder.encode(0).size / count} with no templates"
+    "  {batch.template_count} templates, {batch.table_count} tables, {batch.shared_value_count} shared"
   )
+  Console.print("  bytes a record: {bytes.size / count}, or {plain_size / count} with no templates")
   Console.print("  ns a record: {add_time} to add, {encode_time} to encode")
   Console.print("  ns a random read: {get_time}, or {plain_time} from plain lists")
 }
@@ -97,5 +113,8 @@ fn first_byte(value: [u8]?) -> Int {
 }
 
 fn main() {
-  for count in [100, 1000, 100_000] { run(count) }
+  for count in [100, 1000, 100_000] {
+    run(count, is_mixed: false, share_values: false)
+    for share_values in [false, true] { run(count, true, share_values) }
+  }
 }

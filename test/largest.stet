@@ -1,5 +1,5 @@
 // Encodes and reads the largest batch that the format allows, and checks that one more byte is
-// refused, as is a value of that size. It needs a little over 2 GiB of memory.
+// refused, as is a value of that size. It needs a little over 4 GiB of memory.
 
 import bidbatch { Batch, Builder }
 
@@ -47,20 +47,62 @@ fn check_batch_limit() {
   panic("a batch of 2 GiB wasn't refused")
 }
 
-// The claims only say that encoding succeeds if the records would fit with no templates.
+// The claims only say that encoding succeeds if the records would fit with no templates. These fit
+// with a template, or with sharing on.
 fn check_fits_by_sharing() {
   shared = List.filled(1 << 23, u8('s'))
   var builder = Builder.new(2)
-  for id in 0..256 { builder.add([u32(id).le_bytes()[..], shared[..]]) }
+  for id in 0..256 { builder.add([id.zero_pad(4).bytes, shared[..]]) }
   bytes = builder.encode()
   if Batch.open(bytes).get(255, 1) != shared[..] { panic("the shared value is wrong") }
 
+  without_templates = builder.encode(0, share_values: true)
+  batch = Batch.open(without_templates)
+  if without_templates.size >= 9 << 20 or batch.shared_value_count != 1 {
+    panic("the value isn't stored once")
+  }
+
+  for id in 0..256 {
+    if batch.get(id, 0) != id.zero_pad(4).bytes or batch.get(id, 1) != shared[..] {
+      panic("record {id} is wrong")
+    }
+  }
+
   _ = builder.encode(0) catch :too_large { return }
   panic("the records fit with no templates")
+}
+
+// Each value is in two fields of one record, so nearly all of the batch is shared values.
+fn check_batch_limit_with_sharing(excess: Size) {
+  count = 127
+  value_bytes = max_batch_size + excess - 23 - 10 - 2 * count * (1 + 2 + 4) - count * 4
+
+  // The values are slices of this, each starting a byte later. The last takes what's left over.
+  size = value_bytes / count
+  source = List.filled_by(count - 1 + size + value_bytes % count, at => u8(at % 251))
+  var values = List<[u8]?>()
+  for field in 0..2 * count {
+    start = field % count
+    values.push(if start == count - 1 { source[start..] } else { source[start..start + size] })
+  }
+
+  var builder = Builder.new(u16(values.size))
+  builder.add(values)
+  bytes = builder.encode(share_values: true) catch :too_large {
+    if excess == 0 { panic("the largest batch was refused") }
+    return
+  }
+
+  if excess > 0 or bytes.size != max_batch_size { panic("the batch isn't the largest") }
+  batch = Batch.open(bytes)
+  for field, value in values {
+    if batch.get(0, field) != value { panic("field {field} is wrong") }
+  }
 }
 
 fn main() {
   check_value_limit()
   check_batch_limit()
   check_fits_by_sharing()
+  for excess in 0..=1 { check_batch_limit_with_sharing(excess) }
 }

@@ -1,5 +1,6 @@
 // Checks that encoding stays cheap when the most templates are allowed. Its time should be about a
 // pass over the records for each template, and its memory shouldn't grow with their number.
+// With sharing on, it may take a few times as long.
 
 import bidbatch { Builder }
 import random
@@ -11,6 +12,9 @@ const max_templates = 255
 // Each template may take this many times as long, and all of them this many times its size in
 // memory. Both are usually under 1.
 const allowance = 4
+
+// Sharing may multiply the time by this. It's usually 3 to 6, and the rest is for a busy machine.
+const sharing_allowance = 20
 
 // Each request has an id, some fields that depend on its site, and some flags of three values. The
 // flags make requests override different fields, so they need many tables.
@@ -69,6 +73,24 @@ fn is_cheap(shape: Shape) -> Bool {
   true
 }
 
+fn sharing_is_cheap(shape: Shape, limit: u8) -> Bool {
+  builder = builder_of(shape)
+  plain_size = builder.encode(0).size
+  start = Clock.monotonic()
+  _ = builder.encode(limit)
+  limits = tasks.Limits {
+    cpu: :total((Clock.monotonic() - start) * sharing_allowance),
+    memory: allowance * plain_size,
+  }
+
+  _ = tasks.isolated(limits, () => builder.encode(limit, true)) catch tasks.StopReport(stop) {
+    Console.print("{shape}, with sharing on and a limit of {limit}: {stop}")
+    return false
+  }
+
+  true
+}
+
 fn main() -> u8 {
   large: List<Shape> = [
     Shape { count: 5000, field_count: 100, site_count: 24, site_fields: 3, flags: 20 },
@@ -76,5 +98,16 @@ fn main() -> u8 {
   ]
 
   shapes = large + List.filled_by(20, seed => draw_shape(seed))
-  if shapes.count(shape => not is_cheap(shape)) == 0 { 0 } else { 1 }
+  var failures = shapes.count(shape => not is_cheap(shape))
+
+  // Many templates, then many records, and then many shared values.
+  sharing_cases: List<(Shape, u8)> = [
+    (large[0], max_templates),
+    (large[1], max_templates),
+    (Shape { count: 200_000, field_count: 20, site_count: 24, site_fields: 8, flags: 3 }, 16),
+    (Shape { count: 200_000, field_count: 20, site_count: 50_000, site_fields: 8, flags: 3 }, 16),
+  ]
+
+  failures += sharing_cases.count(((shape, limit)) => not sharing_is_cheap(shape, limit))
+  if failures == 0 { 0 } else { 1 }
 }
