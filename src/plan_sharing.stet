@@ -3,11 +3,11 @@
 part of plan
 
 // Returns this plan with sharing on. Each record keeps its template and its table.
-pub fn Plan.with_sharing(self, records: Records, tables: Tables) -> Plan {
+pub fn Plan.with_sharing(take self, records: Records, tables: Tables) -> Plan {
   var uses = List.filled(records.long_count() + 1, 0)
   count_uses(records, @templates, @placements, all_records(records), 1, edit uses)
   sharing = Sharing.of(records, uses)
-  resized(records, tables, sharing, @templates, @placements, all_records(records))
+  resized(records, tables, sharing, take @templates, take @placements, all_records(records))
 }
 
 // Returns a plan with other rows, which has sharing on if this one does. A trial moves few records,

@@ -37,7 +37,10 @@ pub fn Sharing.of(records: Records, take uses: List<Int>) -> Sharing {
   Sharing { is_on: true, uses, values, size, is_shared }
 }
 
-pub inline fn Sharing.has(self, cell: Cell) -> Bool { @is_shared.get(long_number(cell)) == true }
+// Testing `is_on` first saves the lookup when sharing is off.
+pub inline fn Sharing.has(self, cell: Cell) -> Bool {
+  @is_on and @is_shared.get(long_number(cell)) == true
+}
 
 pub inline fn Sharing.size_in_row(self, cell: Cell) -> u32 {
   if @has(cell) { format.reference_size } else { value_size(cell) }
