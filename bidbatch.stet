@@ -6,10 +6,9 @@ pub module
 import ./src/choose
 import ./src/format
 import ./src/layout
-import ./src/plan { Plan }
+import ./src/plan
 import ./src/reader
 import ./src/records { Records }
-import ./src/tables { Tables }
 import ./src/writer
 
 pub type Batch = reader.Batch
@@ -64,14 +63,30 @@ pub fn Builder.encode(self, max_templates: u8 = 16, share_values: Bool = false) 
     layout.stores_only_differences(result) and layout.shares_tables(result)
   }
 
+  claim if succeeds and share_values { layout.stores_long_values_once(result) }
+
   // Templates never cost space: together they save at least a byte each.
-  claim if succeeds { result.size <= @plain_size() - layout.template_count(result) }
+  claim if succeeds {
+    result.size <= @plain_size(false) - layout.template_count(result)
+  }
+
+  claim if succeeds and layout.template_count(result) > 0 {
+    result.size < @plain_size(share_values)
+  }
+
   claim if succeeds {
     layout.template_count(result) <= max_templates and result.size < 1 << 31
   }
 
-  claim if succeeds and max_templates == 0 and not share_values { result.size == @plain_size() }
-  claim if @plain_size() < 1 << 31 { succeeds }
+  claim if succeeds and max_templates == 0 { result.size == @plain_size(share_values) }
+  claim if @plain_size(share_values) < 1 << 31 { succeeds }
+
+  // Nor does sharing, and it does nothing unless it's asked for.
+  claim if succeeds { result.size <= @size_when_off(max_templates) }
+  claim if @size_when_off(max_templates) < 1 << 31 { succeeds }
+  claim if succeeds and not share_values {
+    result.size == @size_when_off(max_templates) and layout.shared_value_count(result) == 0
+  }
 
   plan = choose.best_plan(@records, max_templates, share_values)
   if plan.size > format.max_batch_size { fail :too_large }
@@ -79,9 +94,13 @@ pub fn Builder.encode(self, max_templates: u8 = 16, share_values: Bool = false) 
 }
 
 // The size of the batch with no templates, for claims.
-fn Builder.plain_size(self) -> Size {
+fn Builder.plain_size(self, share_values: Bool) -> Size {
   claim result <= plan.unshared_size(@records)
 
-  var tables = Tables.new(@records.field_count)
-  Plan.plain(@records, edit tables).size
+  choose.plain(@records, share_values).plan.size
+}
+
+// The size of the batch with sharing off, for claims.
+fn Builder.size_when_off(self, max_templates: u8) -> Size {
+  choose.search(@records, max_templates, false).plan.size
 }

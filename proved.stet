@@ -3,9 +3,14 @@
 
 import ./bidbatch { Batch, BuildError, Builder }
 
-// Every field reads exactly as it was supplied, whether it's absent, empty or any other bytes.
-pub fn encode_all(field_count: u16, records: [List<[u8]?>], max_templates: u8) -> List<u8>
-    fails BuildError {
+// Every field reads exactly as it was supplied, whether it's absent, empty or any other bytes, and
+// whether or not it's shared.
+pub fn encode_all(
+  field_count: u16,
+  records: [List<[u8]?>],
+  max_templates: u8,
+  share_values: Bool,
+) -> List<u8> fails BuildError {
   claim if succeeds {
     batch = Batch.open(result)
     batch.record_count == records.size and batch.field_count == field_count
@@ -28,7 +33,7 @@ pub fn encode_all(field_count: u16, records: [List<[u8]?>], max_templates: u8) -
     builder.add(values)
   }
 
-  builder.encode(max_templates)
+  builder.encode(max_templates, share_values)
 }
 
 // Allowing templates never makes a batch too large to encode, and it's at least a byte smaller for
@@ -38,5 +43,39 @@ pub proof fn templates_never_cost_space(builder: Builder, max_templates: u8) {
   claim if builder.encode(0) returns plain and builder.encode(max_templates) returns bytes {
     template_count = Batch.open(bytes).template_count
     template_count <= max_templates and bytes.size <= plain.size - template_count
+  }
+}
+
+// With sharing on, a batch that has templates is still smaller than one that isn't allowed any.
+pub proof fn templates_pay_with_sharing(builder: Builder, max_templates: u8) {
+  claim if builder.encode(0, true) returns _ { not (builder.encode(max_templates, true) fails _) }
+  claim if builder.encode(0, true) returns plain
+      and builder.encode(max_templates, true) returns bytes {
+    Batch.open(bytes).template_count == 0 or bytes.size < plain.size
+  }
+}
+
+// Turning sharing on never makes a batch larger, and never makes encoding refuse it.
+pub proof fn sharing_never_costs_space(builder: Builder, max_templates: u8) {
+  claim if builder.encode(max_templates) returns _ {
+    not (builder.encode(max_templates, true) fails _)
+  }
+
+  claim if builder.encode(max_templates) returns off
+      and builder.encode(max_templates, true) returns on {
+    on.size <= off.size
+  }
+}
+
+// Releases from before sharing open only what starts with "BID1". A batch does just if it shares
+// nothing, as it always does with sharing off.
+pub proof fn old_bidders_see_no_references(
+  builder: Builder,
+  max_templates: u8,
+  share_values: Bool,
+) {
+  claim if builder.encode(max_templates, share_values) returns bytes {
+    shares_nothing = Batch.open(bytes).shared_value_count == 0
+    bytes.starts_with("BID1") == shares_nothing and (share_values or shares_nothing)
   }
 }

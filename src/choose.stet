@@ -3,7 +3,7 @@
 import random
 import ./candidates
 import ./heirs
-import ./plan { Plan, has_grown }
+import ./plan { Plan, has_grown, unshared_size }
 import ./records { Records }
 import ./tables { Tables }
 
@@ -11,6 +11,16 @@ import ./tables { Tables }
 const max_misses = 4
 
 pub fn best_plan(records: Records, max_templates: u8, share_values: Bool) -> Plan {
+  spec size_when_off = search(records, max_templates, false).plan.size
+  spec size_with_none = plain(records, share_values).plan.size
+
+  claim result.is_for(records) and result.sharing.is_on == share_values
+  claim result.templates.size <= max_templates
+  claim if share_values { result.size <= size_when_off } else { result.size == size_when_off }
+  claim result.size <= plain(records, false).plan.size - result.templates.size
+  claim result.size <= size_with_none - min(result.templates.size, 1)
+  claim if max_templates == 0 { result.size == size_with_none }
+
   var unshared = search(records, max_templates, false)
   if not share_values { return take unshared.plan }
 
@@ -24,13 +34,30 @@ pub fn best_plan(records: Records, max_templates: u8, share_values: Bool) -> Pla
 }
 
 // A plan, and what numbered its tables.
-data Found { plan: Plan, tables: Tables }
+pub data Found { plan: Plan, tables: Tables }
 
-fn search(records: Records, max_templates: u8, share_values: Bool) -> Found {
+// Returns the plan with no templates.
+pub fn plain(records: Records, share_values: Bool) -> Found {
+  claim result.plan.is_from(records, result.tables) and result.plan.templates.size == 0
+  claim result.plan.sharing.is_on == share_values and result.plan.size <= unshared_size(records)
+
   var tables = Tables.new(records.field_count)
   var plan = Plan.plain(records, edit tables)
   if share_values { plan = plan.with_sharing(records, tables) }
-  plan = add_templates(records, edit tables, plan, max_templates)
+  Found { plan, tables }
+}
+
+pub fn search(records: Records, max_templates: u8, share_values: Bool) -> Found {
+  spec size_with_none = plain(records, share_values).plan.size
+
+  claim result.plan.is_from(records, result.tables) and result.plan.sharing.is_on == share_values
+  claim result.plan.templates.size <= max_templates
+  claim result.plan.size <= size_with_none - result.plan.templates.size
+  claim if max_templates == 0 { result.plan.size == size_with_none }
+
+  start = plain(records, share_values)
+  var tables = take start.tables
+  var plan = add_templates(records, edit tables, take start.plan, max_templates)
   plan = drop_needless_templates(records, edit tables, plan)
   Found { plan, tables }
 }
@@ -45,7 +72,7 @@ pub fn add_templates(
   spec added = result.templates.size - old start.templates.size
 
   proved require start.is_from(records, tables)
-  claim result.is_from(records, tables)
+  claim result.is_from(records, tables) and result.sharing.is_on == old start.sharing.is_on
 
   // Each template saves at least a byte.
   claim added >= 0 and result.size <= old start.size - added
@@ -79,7 +106,7 @@ pub fn add_templates(
 // needless. So it goes round until each has been tried since the last drop.
 pub fn drop_needless_templates(records: Records, edit tables: Tables, take start: Plan) -> Plan {
   proved require start.is_from(records, tables)
-  claim result.is_from(records, tables)
+  claim result.is_from(records, tables) and result.sharing.is_on == old start.sharing.is_on
   claim result.size <= old start.size and result.templates.size <= old start.templates.size
   claim if old start.templates.size == 0 { result.size == old start.size }
 
@@ -105,6 +132,7 @@ fn try_dropping(records: Records, edit tables: Tables, plan: Plan, template: u8)
   claim has_grown(old tables, tables)
   claim if result is some(rest) {
     rest.is_from(records, tables)
+      and rest.sharing.is_on == plan.sharing.is_on
       and rest.size <= plan.size
       and rest.templates.size == plan.templates.size - 1
   }

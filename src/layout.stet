@@ -100,9 +100,10 @@ pub spec fn slot_end(bytes: [u8], values: Int, width: Int, index: Int) -> Int {
 }
 
 pub spec fn is_absent(bytes: [u8], values: Int, width: Int, index: Int) -> Bool {
+  has_start = index == 1 or values - (index - 2) * width <= bytes.size
+  is_empty = slot_end(bytes, values, width, index - 1) == slot_end(bytes, values, width, index)
   slot(bytes, values, width, index) % 2 == 1
-    and (not shares_values(bytes)
-      or slot_end(bytes, values, width, index - 1) == slot_end(bytes, values, width, index))
+    and (not shares_values(bytes) or (has_start and is_empty))
 }
 
 // Where a slot's value starts and ends. What a reference points to is the value, so one can't lead
@@ -194,6 +195,52 @@ pub spec fn shares_tables(bytes: [u8]) -> Bool {
   every a in 0..record_count(bytes) {
     every b in 0..record_count(bytes) {
       if override_same_fields(bytes, a, b) { have_one_table(bytes, a, b) }
+    }
+  }
+}
+
+// Rows are numbered from 0, with the templates first.
+pub spec fn row_count(bytes: [u8]) -> Int { template_count(bytes) + record_count(bytes) }
+
+pub spec fn row_entry(bytes: [u8], row: Int) -> Int {
+  record = row - template_count(bytes)
+  if record < 0 { template_entry(bytes, row + 1) } else { record_entry(bytes, record) }
+}
+
+pub spec fn row_span(bytes: [u8], entry: Int, field: Int) -> (Int, Int)? {
+  slot_span(
+    bytes,
+    values_start(bytes, entry),
+    slot_width(bytes, entry),
+    slot_number(bytes, entry, field),
+  )
+}
+
+// Two fields have equal values of 32 bytes or more, which are at different places in the batch.
+pub spec fn is_stored_twice(
+  bytes: [u8],
+  row_a: Int,
+  field_a: Int,
+  row_b: Int,
+  field_b: Int,
+) -> Bool {
+  opaque
+
+  (a, b) = (row_entry(bytes, row_a), row_entry(bytes, row_b))
+  row_value(bytes, a, field_a) is some(long)
+    and long.size >= 32
+    and row_value(bytes, b, field_b) == long
+    and row_span(bytes, a, field_a) != row_span(bytes, b, field_b)
+}
+
+pub spec fn stores_long_values_once(bytes: [u8]) -> Bool {
+  every row_a in 0..row_count(bytes) {
+    every row_b in 0..row_count(bytes) {
+      every field_a in 0..field_count(bytes) {
+        every field_b in 0..field_count(bytes) {
+          not is_stored_twice(bytes, row_a, field_a, row_b, field_b)
+        }
+      }
     }
   }
 }

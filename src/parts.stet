@@ -3,9 +3,9 @@
 
 import ./format
 import ./layout
-import ./records { Cell, Records, absent, long_number, value_size }
+import ./records { Cell, Records, absent, long_number, numbers_stand_for_cells, value_size }
 import ./rows { stored_cells, values_size, width_of }
-import ./sharing { Sharing }
+import ./sharing { Sharing, shared_size }
 import ./tables { FieldSet, differences }
 
 // Both have the same bytes in a range.
@@ -17,18 +17,110 @@ pub spec fn differ_only_in(a: [u8], b: [u8], from: Int, to: Int) -> Bool {
   a.size == b.size and agree(a, b, 0, from) and agree(a, b, to, a.size)
 }
 
+pub spec fn reference_to(references: [u32], cell: Cell) -> u32 {
+  references.get(long_number(cell)) else 0
+}
+
+pub spec fn shared_span(bytes: [u8], references: [u32], cell: Cell) -> (Int, Int) {
+  start = layout.tables_end(bytes) + reference_to(references, cell)
+  (start, start + value_size(cell))
+}
+
+// The cell's value is at the position `at`, after its size, and both are in the range.
+pub spec fn has_value(
+  bytes: [u8],
+  records: Records,
+  cell: Cell,
+  at: Int,
+  from: Int,
+  to: Int,
+) -> Bool {
+  opaque
+
+  from + 4 <= at
+    and at + value_size(cell) <= to
+    and layout.number(bytes, at - 4, 4) == value_size(cell)
+    and records.knows(cell)
+    and appears_at(bytes, records.bytes_of(cell), at)
+}
+
+// Each shared value is as far from `start` as its reference says.
+pub spec fn has_shared_values(
+  bytes: [u8],
+  records: Records,
+  sharing: Sharing,
+  references: [u32],
+  start: Int,
+) -> Bool {
+  opaque
+
+  every cell in sharing.values {
+    has_value(
+      bytes,
+      records,
+      cell,
+      start + reference_to(references, cell),
+      start,
+      start + sharing.size,
+    )
+  }
+}
+
 // Appends the shared values, and returns the reference to each, by long_number.
 pub fn append_shared_values(
   records: Records,
   sharing: Sharing,
   edit output: List<u8>,
 ) -> List<u32> {
+  proved require sharing.is_for(records), output.size + sharing.size <= format.max_batch_size
+  claim output.size == old output.size + sharing.size and result.size == sharing.uses.size
+  claim agree(old output, output, 0, old output.size)
+  claim has_shared_values(output, records, sharing, result, old output.size)
+
   start = output.size
   var references = List.filled(sharing.uses.size, u32(0))
-  for cell in sharing.values {
+  for index, cell in sharing.values {
+    invariant output.size == start + shared_size(sharing.values[..index])
+    invariant agree(old output, output, 0, start)
+    invariant every done in 0..index {
+      earlier = sharing.values[done]
+      has_value(
+        output,
+        records,
+        earlier,
+        start + reference_to(references, earlier),
+        start,
+        output.size,
+      )
+    }
+
+    spec before = output
+    spec before_references = references
+    prove records.knows(cell) and long_number(cell) > 0
+    prove shared_size(sharing.values[..index + 1]) <= sharing.size
     output.put_le32(value_size(cell))
     references[long_number(cell)] = u32(output.size - start)
     records.append_value(cell, edit output)
+    prove has_value(output, records, cell, before.size + 4, start, output.size)
+    prove agree(before, output, 0, before.size)
+    prove every done in 0..index {
+      earlier = sharing.values[done]
+      at = start + reference_to(references, earlier)
+      has_value(output, records, earlier, at, start, output.size)
+    } by {
+      other = sharing.values[done]
+      numbers_stand_for_cells(records, other, cell)
+      value_stays(
+        before,
+        output,
+        records,
+        other,
+        start + reference_to(before_references, other),
+        start,
+        before.size,
+        output.size,
+      )
+    }
   }
 
   references
@@ -61,10 +153,6 @@ pub spec fn offset(stored: [Cell], sharing: Sharing, count: Int) -> Int {
 pub spec fn slot_for(stored: [Cell], sharing: Sharing, index: Int) -> Int {
   2 * offset(stored, sharing, index + 1)
     + Int(stored.get(index) is some(cell) and (cell == absent or sharing.has(cell)))
-}
-
-spec fn reference_to(references: [u32], cell: Cell) -> u32 {
-  references.get(long_number(cell)) else 0
 }
 
 spec fn bytes_in_row(records: Records, sharing: Sharing, references: [u32], cell: Cell) -> [u8] {
@@ -105,6 +193,7 @@ pub inline fn append_row(
 ) -> (Size, Int) {
   proved require values_size(stored, sharing) <= format.max_batch_size
   proved require every cell in stored { records.knows(cell) }
+  proved require references.size == sharing.uses.size
   claim result.1 == width_of(stored, sharing)
     and result.0 == old output.size + stored.size * result.1
   claim output.size == result.0 + values_size(stored, sharing)
@@ -238,6 +327,40 @@ pub proof fn table_stays(a: [u8], b: [u8], start: Int, fields: FieldSet) {
   claim has_table(b, start, fields)
 }
 
+proof fn value_stays(
+  a: [u8],
+  b: [u8],
+  records: Records,
+  cell: Cell,
+  at: Int,
+  from: Int,
+  to: Int,
+  new_to: Int,
+) {
+  require has_value(a, records, cell, at, from, to), agree(a, b, from, to), to <= new_to
+  claim has_value(b, records, cell, at, from, new_to)
+}
+
+pub proof fn shared_values_stay(
+  a: [u8],
+  b: [u8],
+  records: Records,
+  sharing: Sharing,
+  references: [u32],
+  start: Int,
+) {
+  require has_shared_values(a, records, sharing, references, start)
+  require agree(a, b, start, start + sharing.size)
+  claim has_shared_values(b, records, sharing, references, start)
+
+  end = start + sharing.size
+  prove every cell in sharing.values {
+    has_value(b, records, cell, start + reference_to(references, cell), start, end)
+  } by {
+    value_stays(a, b, records, cell, start + reference_to(references, cell), start, end, end)
+  }
+}
+
 pub proof fn cells_stay(
   a: [u8],
   b: [u8],
@@ -267,8 +390,53 @@ pub proof fn slot_reads_back(
   require has_cells(bytes, records, sharing, references, values, width, stored),
     0 <= index < stored.size
   require records.knows(stored[index]), layout.tables_end(bytes) <= values - stored.size * width
+  require sharing.is_for(records), layout.shares_values(bytes) == (sharing.values.size > 0)
+  require has_shared_values(bytes, records, sharing, references, layout.tables_end(bytes))
   claim layout.slot_value(bytes, values, width, index + 1) == records.value_of(stored[index])
   claim layout.is_sound_slot(bytes, values, width, index + 1)
+  claim if sharing.has(stored[index]) {
+    layout.slot_span(bytes, values, width, index + 1)
+      == shared_span(bytes, references, stored[index])
+  }
+
+  (cell, start) = (stored[index], values + offset(stored, sharing, index))
+  unfold has_cells(bytes, records, sharing, references, values, width, stored)
+  scaling_keeps_order(index + 1, stored.size, width)
+  prove offset(stored, sharing, index + 1)
+    == offset(stored, sharing, index) + sharing.size_in_row(cell)
+  prove layout.slot(bytes, values, width, index + 1) == slot_for(stored, sharing, index)
+  prove index == 0
+    or layout.slot(bytes, values, width, index) == slot_for(stored, sharing, index - 1)
+  prove layout.slot_end(bytes, values, width, index) == start
+  prove layout.slot_end(bytes, values, width, index + 1) == start + sharing.size_in_row(cell)
+  prove appears_at(bytes, bytes_in_row(records, sharing, references, cell), start)
+  if sharing.has(cell) {
+    prove sharing.values.has(cell) and cell != absent by { unfold sharing.is_for(records) }
+    reference_reads_back(bytes, reference_to(references, cell), start)
+    from = layout.tables_end(bytes)
+    prove has_value(
+      bytes,
+      records,
+      cell,
+      from + reference_to(references, cell),
+      from,
+      from + sharing.size,
+    )
+    unfold has_value(
+      bytes,
+      records,
+      cell,
+      from + reference_to(references, cell),
+      from,
+      from + sharing.size,
+    )
+    prove layout.slot_span(bytes, values, width, index + 1) == shared_span(bytes, references, cell)
+  }
+}
+
+proof fn reference_reads_back(bytes: [u8], reference: u32, at: Int) {
+  require appears_at(bytes, reference.le_bytes(), at)
+  claim layout.number(bytes, at, 4) == reference
 }
 
 // A table's item for a field is the number of the slot that has its cell.

@@ -5,9 +5,10 @@ part plan_sharing
 import ./format
 import ./layout
 import ./records { Cell, Records }
-import ./rows { count_row, least_row_size, row_size, stored_size }
+import ./rows { count_row, least_row_size, row_size, size_of, stored_cells, stored_size, uses_in }
 import ./sharing { Sharing }
 import ./tables { FieldSet, TableId, Tables, are_distinct, differences }
+import ./uses as counting { are_counted, marked_uses, total_size, total_uses }
 
 // How a record or a template is stored. The size is that of its slots and values.
 pub data Row { size: Size, table: TableId }
@@ -89,6 +90,62 @@ pub spec fn placements_fit(
   }
 }
 
+// The cells that each template stores.
+pub spec fn template_rows(records: Records, templates: [Template]) -> List<List<Cell>> {
+  opaque
+
+  claim result.size == templates.size
+  claim every index in 0..templates.size {
+    result[index]
+      == stored_cells(records.row(templates[index].source), records.row(-1), records.field_count)
+  }
+
+  templates.map(
+    template => stored_cells(records.row(template.source), records.row(-1), records.field_count)
+  )
+}
+
+pub spec fn record_row(
+  records: Records,
+  templates: [Template],
+  record: Int,
+  template: Int,
+) -> List<Cell> {
+  stored_cells(
+    records.row(record),
+    inherited_cells(records, templates, template),
+    records.field_count,
+  )
+}
+
+pub spec fn record_rows(
+  records: Records,
+  templates: [Template],
+  placements: [Placement],
+) -> List<List<Cell>> {
+  opaque
+
+  claim result.size == placements.size
+  claim every record in 0..placements.size {
+    result[record] == record_row(records, templates, record, placements[record].template)
+  }
+
+  range_list(0, placements.size)
+    .map(record => record_row(records, templates, record, placements.get(record)?.template else 0))
+}
+
+pub spec fn all_rows(
+  records: Records,
+  templates: [Template],
+  placements: [Placement],
+) -> List<List<Cell>> {
+  template_rows(records, templates) + record_rows(records, templates, placements)
+}
+
+pub spec fn Plan.rows(self, records: Records) -> List<List<Cell>> {
+  all_rows(records, @templates, @placements)
+}
+
 pub spec fn Plan.header_size(self) -> Int {
   if @sharing.values.size == 0 { 19 } else { 23 }
 }
@@ -106,6 +163,8 @@ pub spec fn Plan.rows_start(self, records: Records) -> Int { @tables_end(records
 // The plan describes these records, and its size counts every part of their batch.
 pub spec fn Plan.is_for(self, records: Records) -> Bool {
   @placements.size == records.count
+    and @sharing.is_for(records)
+    and are_counted(records, @rows(records), @sharing)
     and templates_fit(records, @field_sets, @sharing, @templates)
     and placements_fit(records, @field_sets, @sharing, @templates, @placements)
     and @size
@@ -134,7 +193,7 @@ pub spec fn unshared_size(records: Records) -> Int {
 // Returns the plan with no templates, and with sharing off.
 pub fn Plan.plain(records: Records, edit tables: Tables) -> Plan {
   claim result.is_from(records, tables) and result.templates.is_empty()
-  claim result.size <= unshared_size(records)
+  claim result.size <= unshared_size(records) and not result.sharing.is_on
 
   sharing = Sharing.off()
   var placements = List<Placement>()
@@ -156,7 +215,7 @@ pub fn Plan.plain(records: Records, edit tables: Tables) -> Plan {
 pub fn Plan.with_template(self, records: Records, edit tables: Tables, source: Size) -> Plan {
   require @templates.size < u8.max_value()
   proved require @is_from(records, tables), source < records.count
-  claim result.templates.size == @templates.size + 1
+  claim result.templates.size == @templates.size + 1 and result.sharing.is_on == @sharing.is_on
   claim result.is_from(records, tables) and has_grown(old tables, tables)
 
   base = records.cells_of(source)
@@ -231,7 +290,7 @@ pub fn Plan.without_template(
 ) -> Plan {
   require 1 <= removed <= @templates.size
   proved require @is_from(records, tables), (heir else 0) < @templates.size
-  claim result.templates.size == @templates.size - 1
+  claim result.templates.size == @templates.size - 1 and result.sharing.is_on == @sharing.is_on
   claim result.is_from(records, tables) and has_grown(old tables, tables)
 
   var templates = copy @templates
@@ -305,6 +364,11 @@ pub fn base_of(records: Records, templates: [Template], template: u8) -> [Cell] 
   if template == 0 { records.blank() } else { records.cells_of(templates[template - 1].source) }
 }
 
+spec fn has_user(templates: [Template], placements: [Placement], table: Int) -> Bool {
+  (any template in templates { template.row.table == table })
+    or any placement in placements { placement.row.table == table }
+}
+
 // Every plan is made here, so its size is never an estimate or out of date.
 fn measured(
   records: Records,
@@ -315,10 +379,14 @@ fn measured(
 ) -> Plan {
   proved require templates_fit(records, tables.field_sets, sharing, templates)
   proved require placements_fit(records, tables.field_sets, sharing, templates, placements)
-  proved require placements.size == records.count
+  proved require placements.size == records.count, sharing.is_for(records)
+  proved require are_counted(records, all_rows(records, templates, placements), sharing)
   claim result.is_from(records, tables) and result.templates == old templates
   claim result.placements == old placements and result.sharing == old sharing
   claim result.table_users.count(users => users > 0) <= old templates.size + old placements.size
+  claim every table, users in result.table_users {
+    users == 0 or has_user(old templates, old placements, table)
+  }
 
   var table_users = List.filled(tables.count(), u32(0))
   var size: Size = format.header_size(sharing.values.size) + sharing.size

@@ -4,10 +4,36 @@ part of plan
 
 // Returns this plan with sharing on. Each record keeps its template and its table.
 pub fn Plan.with_sharing(take self, records: Records, tables: Tables) -> Plan {
+  proved require @is_from(records, tables)
+  claim result.is_from(records, tables) and result.templates.size == old @templates.size
+  claim result.sharing.is_on and (old @sharing.is_on or result.size <= old @size)
+
+  spec before = self
   var uses = List.filled(records.long_count() + 1, 0)
-  count_uses(records, @templates, @placements, all_records(records), 1, edit uses)
+  all = all_records(records)
+  count_uses(records, @templates, @placements, all, 1, edit uses)
+  prove every number in 1..uses.size { uses[number] == total_uses(@rows(records), number) } by {
+    counting.all_are_marked(
+      record_rows(records, @templates, @placements),
+      all,
+      records.count,
+      number,
+    )
+  }
+
   sharing = Sharing.of(records, uses)
-  resized(records, tables, sharing, take @templates, take @placements, all_records(records))
+  plan = resized(
+    records,
+    tables,
+    sharing,
+    take @templates,
+    take @placements,
+    all,
+    proof_only(before.sharing),
+  )
+  proof no_more_tables(before.table_users, plan.table_users)
+  proof sharing_is_no_larger(before, plan, records)
+  plan
 }
 
 // Returns a plan with other rows, which has sharing on if this one does. A trial moves few records,
@@ -19,6 +45,12 @@ fn Plan.revised(
   take templates: List<Template>,
   take placements: List<Placement>,
 ) -> Plan {
+  proved require @is_for(records), placements.size == records.count
+  proved require templates_fit(records, tables.field_sets, @sharing, templates)
+  proved require placements_fit(records, tables.field_sets, @sharing, templates, placements)
+  claim result.is_from(records, tables) and result.templates.size == old templates.size
+  claim result.sharing.is_on == @sharing.is_on
+
   if not @sharing.is_on {
     return measured(records, tables, @sharing, templates, placements)
   }
@@ -28,10 +60,29 @@ fn Plan.revised(
       != source_of(@templates, @placements[record].template)
   })
 
+  spec before = record_rows(records, @templates, @placements)
+  spec after = record_rows(records, templates, placements)
+  prove every record in 0..records.count { has_moved[record] or before[record] == after[record] }
+  proof unfold are_counted(records, @rows(records), @sharing)
+
   var uses = copy @sharing.uses
   count_uses(records, @templates, @placements, has_moved, -1, edit uses)
   is_in_other_rows = uses.map(count => count > 0)
   count_uses(records, templates, placements, has_moved, 1, edit uses)
+  prove every number in 1..uses.size {
+    uses[number] == total_uses(all_rows(records, templates, placements), number)
+  } by {
+    counting.unmarked_uses_stay(before, after, has_moved, records.count, number)
+  }
+
+  prove every number in 1..uses.size {
+    is_in_other_rows[number] or every record in 0..records.count {
+      has_moved[record] or uses_in(before[record], number) == 0
+    }
+  } by {
+    counting.unmarked_uses_stay(before, after, has_moved, records.count, number)
+  }
+
   sharing = Sharing.of(records, uses)
 
   // A move can tip the choice for a value that other rows store, and then their sizes change too.
@@ -41,7 +92,17 @@ fn Plan.revised(
     all_records(records)
   }
 
-  resized(records, tables, sharing, templates, placements, is_stale)
+  prove every record in 0..records.count {
+    is_stale[record]
+      or placements[record].fits(records, tables.field_sets, sharing, templates, record)
+  } by {
+    if not is_stale[record] {
+      base = inherited_cells(records, templates, placements[record].template)
+      counting.size_stays(records, records.row(record), base, sharing, @sharing, is_in_other_rows)
+    }
+  }
+
+  resized(records, tables, sharing, templates, placements, is_stale, proof_only(@sharing))
 }
 
 fn all_records(records: Records) -> List<Bool> { List.filled(records.count, true) }
@@ -59,11 +120,33 @@ fn count_uses(
   change: Int,
   edit uses: List<Int>,
 ) {
-  for template in templates {
+  spec own_rows = template_rows(records, templates)
+  spec rows = record_rows(records, templates, placements)
+
+  proved require change is 1 | -1, placements.size == records.count, is_marked.size == records.count
+  proved require every template in templates { template.source < records.count }
+  claim uses.size == old uses.size
+  claim every number in 1..uses.size {
+    count = total_uses(own_rows, number) + marked_uses(rows, is_marked, records.count, number)
+    uses[number] == (old uses)[number] + change * count
+  }
+
+  for index, template in templates {
+    invariant uses.size == old uses.size
+    invariant every number in 1..uses.size {
+      uses[number] == (old uses)[number] + change * total_uses(own_rows[..index], number)
+    }
+
     count_row(records.cells_of(template.source), records.blank(), change, edit uses)
   }
 
   for record, placement in placements {
+    invariant uses.size == old uses.size
+    invariant every number in 1..uses.size {
+      count = total_uses(own_rows, number) + marked_uses(rows, is_marked, record, number)
+      uses[number] == (old uses)[number] + change * count
+    }
+
     if not is_marked[record] { continue }
     base = base_of(records, templates, placement.template)
     count_row(records.cells_of(record), base, change, edit uses)
@@ -78,16 +161,113 @@ fn resized(
   take templates: List<Template>,
   take placements: List<Placement>,
   is_stale: [Bool],
+  sized_for: ProofOnly<Sharing>,
 ) -> Plan {
-  for edit template in templates {
+  spec rows = all_rows(records, old templates, old placements)
+
+  proved require placements.size == records.count, is_stale.size == records.count
+  proved require templates_fit(records, tables.field_sets, sized_for, templates)
+  proved require placements_fit(records, tables.field_sets, sized_for, templates, placements)
+  proved require every record in 0..records.count {
+    is_stale[record]
+      or placements[record].fits(records, tables.field_sets, sharing, templates, record)
+  }
+
+  proved require sharing.is_for(records),
+    are_counted(records, all_rows(records, templates, placements), sharing)
+  claim result.is_from(records, tables) and result.sharing == old sharing
+  claim result.templates.size == old templates.size and result.rows(records) == rows
+  claim every table, users in result.table_users {
+    users == 0 or has_user(old templates, old placements, table)
+  }
+
+  for index, edit template in templates {
+    invariant templates.size == old templates.size
+    invariant every each in 0..templates.size {
+      was = (old templates)[each]
+      templates[each].source == was.source
+        and templates[each].row.table == was.row.table
+        and (each >= index
+          or templates[each].row.size
+            == stored_size(records.row(was.source), records.row(-1), sharing))
+    }
+
     template.row.size = row_size(records.cells_of(template.source), records.blank(), sharing)
   }
 
   for record, edit placement in placements {
+    invariant placements.size == records.count
+    invariant every done in 0..record {
+      placements[done].template == (old placements)[done].template
+        and placements[done].fits(records, tables.field_sets, sharing, templates, done)
+    }
+
+    invariant every left in record..placements.size { placements[left] == (old placements)[left] }
+
     if not is_stale[record] { continue }
     base = base_of(records, templates, placement.template)
     placement.row.size = row_size(records.cells_of(record), base, sharing)
   }
 
+  prove template_rows(records, templates) == template_rows(records, old templates)
+  prove record_rows(records, templates, placements)
+    == record_rows(records, old templates, old placements)
   measured(records, tables, sharing, templates, placements)
+}
+
+proof fn sharing_is_no_larger(before: Plan, after: Plan, records: Records) {
+  require before.is_for(records), after.is_for(records), after.rows(records) == before.rows(records)
+  require after.templates.size == before.templates.size
+  require after.table_users.count(users => users > 0)
+    <= before.table_users.count(users => users > 0)
+  claim before.sharing.is_on or after.size <= before.size
+
+  if before.sharing.is_on { return }
+  prove before.sharing == Sharing.off()
+  size_is_total(before, records)
+  size_is_total(after, records)
+  counting.sharing_pays(records, after.rows(records), after.sharing)
+}
+
+proof fn no_more_tables(before: [u32], after: [u32]) {
+  require every table in 0..after.size { after[table] == 0 or before.get(table) is some(1..) }
+  claim after.count(users => users > 0) <= before.count(users => users > 0)
+
+  if after.size > 0 {
+    no_more_tables(before[..min(before.size, after.size - 1)], after[..after.size - 1])
+  }
+}
+
+proof fn size_is_total(plan: Plan, records: Records) {
+  require plan.is_for(records)
+  claim plan.size == plan.rows_start(records) + total_size(plan.rows(records), plan.sharing)
+  claim counting.are_known(records, plan.rows(records))
+
+  (own_rows, rows) =
+    (template_rows(records, plan.templates), record_rows(records, plan.templates, plan.placements))
+  prove every index, template in plan.templates {
+    template.row.size == size_of(own_rows[index], plan.sharing)
+  }
+
+  prove every record, placement in plan.placements {
+    placement.row.size == size_of(rows[record], plan.sharing)
+  }
+
+  sums_match(plan.templates, template => template.row.size, own_rows, plan.sharing)
+  sums_match(plan.placements, placement => placement.row.size, rows, plan.sharing)
+}
+
+proof fn sums_match<T: Exact>(
+  items: [T],
+  size: fn(T) -> Int,
+  rows: [List<Cell>],
+  sharing: Sharing,
+) {
+  require items.size == rows.size,
+    every index, item in items { size(item) == size_of(rows[index], sharing) }
+  claim items.sum(size) == total_size(rows, sharing)
+
+  if rows.size > 0 {
+    sums_match(items[..rows.size - 1], size, rows[..rows.size - 1], sharing)
+  }
 }

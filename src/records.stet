@@ -41,8 +41,15 @@ pub type Records {
   claim @cells.size == (@count + 1) * @field_count
   claim every field in 0..@field_count { @cells[field] == absent }
   claim every cell in @cells { is_cell(@long_values, cell) }
+  claim are_long(@long_values)
 
 type LongValues = Map<List<u8>, ()>
+
+spec fn are_long(long_values: LongValues) -> Bool {
+  every entry in long_values.entry_list() {
+    max_short_size < entry.key.size <= format.max_batch_size
+  }
+}
 
 // A cell that `to_cell` could have made. There's only one for each value.
 spec fn is_cell(long_values: LongValues, cell: Cell) -> Bool {
@@ -77,6 +84,9 @@ spec fn keeps_cells(before: LongValues, after: LongValues) -> Bool {
 
 pub spec fn Records.knows(self, cell: Cell) -> Bool {
   opaque
+
+  claim if result { long_number(cell) <= @long_count() }
+
   is_cell(@long_values, cell)
 }
 
@@ -121,6 +131,11 @@ pub proof fn cells_stand_for_values(records: Records, a: Cell, b: Cell) {
   unfold records.bytes_of(b)
 }
 
+pub proof fn numbers_stand_for_cells(records: Records, a: Cell, b: Cell) {
+  require records.knows(a), records.knows(b), long_number(b) > 0
+  claim (a == b) == (long_number(a) == long_number(b))
+}
+
 pub fn Records.new(field_count: u16) -> Records {
   claim result.field_count == field_count and result.count == 0
 
@@ -157,7 +172,7 @@ pub fn Records.add(edit self, values: [[u8]?]) fails BuildError {
   for done, value in values {
     invariant @cells.size == old @cells.size + done and (old @cells).is_prefix_of(@cells)
     invariant every cell in @cells { is_cell(@long_values, cell) }
-    invariant keeps_cells(old @long_values, @long_values)
+    invariant keeps_cells(old @long_values, @long_values) and are_long(@long_values)
     invariant every field in 0..done {
       stands_for(@long_values, @cells[old @cells.size + field], values[field])
     }
@@ -172,6 +187,7 @@ inline fn to_cell(value: [u8], edit long_values: LongValues) -> Cell {
   proved require value.size <= format.max_batch_size
   claim stands_for(long_values, result, value)
   claim keeps_cells(old long_values, long_values)
+  claim if are_long(old long_values) { are_long(long_values) }
 
   if value.is_empty() { return empty }
   low = if value.size <= max_short_size {
@@ -201,6 +217,11 @@ pub fn Records.long_count(self) -> Size { @long_values.size }
 
 // Returns the cell that has the given long_number.
 pub fn Records.long_cell(self, number: Size) -> Cell {
+  claim @knows(result) and long_number(result) == number
+  claim every cell: Cell {
+    if @knows(cell) and long_number(cell) == number { cell == result }
+  }
+
   (u64(@long_values.key_at(number - 1).size) << 32) | u64(number - 1)
 }
 

@@ -25,20 +25,34 @@ pub spec fn width_of(stored: [Cell], sharing: Sharing) -> Int {
   layout.narrowest_slot(values_size(stored, sharing))
 }
 
+pub spec fn size_of(stored: [Cell], sharing: Sharing) -> Int {
+  opaque
+
+  claim result >= 0
+
+  stored.size * width_of(stored, sharing) + values_size(stored, sharing)
+}
+
+// How many of the cells have the given long_number.
+pub spec fn uses_in(stored: [Cell], number: Int) -> Int {
+  claim result >= 0
+
+  stored.count(cell => long_number(cell) == number)
+}
+
 pub spec fn stored_size(cells: [Cell], base: [Cell], sharing: Sharing) -> Int {
   opaque
 
   claim result >= 0
 
-  stored = stored_cells(cells, base, cells.size)
-  stored.size * width_of(stored, sharing) + values_size(stored, sharing)
+  size_of(stored_cells(cells, base, cells.size), sharing)
 }
 
 // Returns the size of a row that stores the cells that differ from its base.
 pub inline fn row_size(cells: [Cell], base: [Cell], sharing: Sharing) -> Size {
   claim result == stored_size(cells, base, sharing)
 
-  if sharing.values.is_empty() {
+  if not sharing.is_on {
     unshared_row_size(cells, base)
   } else {
     shared_row_size(cells, base, sharing)
@@ -48,9 +62,13 @@ pub inline fn row_size(cells: [Cell], base: [Cell], sharing: Sharing) -> Size {
 // With nothing to look up, this is several times as fast.
 simd fn unshared_row_size(cells: [Cell], base: [Cell]) -> Size {
   require cells.size == base.size, cells.size <= u16.max_value()
+  claim result == stored_size(cells, base, Sharing.off())
 
   var slot_count = 0, value_bytes = 0
   for field, cell in cells {
+    invariant slot_count == stored_cells(cells, base, field).size
+    invariant value_bytes == values_size(stored_cells(cells, base, field), Sharing.off())
+
     differs = cell != base[field]
     slot_count += Int(differs)
     value_bytes += if differs { value_size(cell) } else { 0 }
@@ -61,9 +79,13 @@ simd fn unshared_row_size(cells: [Cell], base: [Cell]) -> Size {
 
 fn shared_row_size(cells: [Cell], base: [Cell], sharing: Sharing) -> Size {
   require cells.size == base.size, cells.size <= u16.max_value()
+  claim result == stored_size(cells, base, sharing)
 
   var slot_count = 0, value_bytes = 0
   for field, cell in cells {
+    invariant slot_count == stored_cells(cells, base, field).size
+    invariant value_bytes == values_size(stored_cells(cells, base, field), sharing)
+
     if cell == base[field] { continue }
     slot_count += 1
     value_bytes += sharing.size_in_row(cell)
@@ -94,8 +116,20 @@ simd fn all_shared_row_size(cells: [Cell], base: [Cell]) -> Size {
 // Adds `change` to a value's uses for each place where a row stores it.
 pub fn count_row(cells: [Cell], base: [Cell], change: Int, edit uses: List<Int>) {
   require cells.size == base.size
+  proved require change is 1 | -1
+  claim uses.size == old uses.size
+  claim every number in 1..uses.size {
+    uses[number]
+      == (old uses)[number] + change * uses_in(stored_cells(cells, base, cells.size), number)
+  }
 
   for field, cell in cells {
+    invariant uses.size == old uses.size
+    invariant every number in 1..uses.size {
+      uses[number]
+        == (old uses)[number] + change * uses_in(stored_cells(cells, base, field), number)
+    }
+
     if cell != base[field] and long_number(cell) > 0 { uses[long_number(cell)] += change }
   }
 }

@@ -6,9 +6,10 @@ import ./format
 import ./layout
 import ./parts { agree, differ_only_in }
 import ./plan { Placement, Plan, base_of, inherited_cells }
-import ./records { Cell, Records, absent, cells_stand_for_values }
-import ./rows { stored_cells, stored_size }
+import ./records { Cell, Records, absent, cells_stand_for_values, value_size }
+import ./rows { size_of, stored_cells, stored_size }
 import ./tables { TableId, differences }
+import ./uses { long_value_is_shared }
 
 // The bytes are a batch, and each of its fields reads as it was supplied.
 pub spec fn holds(bytes: [u8], records: Records) -> Bool {
@@ -29,6 +30,7 @@ pub fn write(records: Records, plan: Plan) -> List<u8> {
   claim result.size == plan.size and layout.template_count(result) == plan.templates.size
   claim holds(result, records)
   claim layout.stores_only_differences(result) and layout.shares_tables(result)
+  claim if plan.sharing.is_on { layout.stores_long_values_once(result) }
   claim never panics
 
   var writer = Writer.new(records, plan)
@@ -50,6 +52,7 @@ pub fn write(records: Records, plan: Plan) -> List<u8> {
   }
 
   proof batch_is_finished(writer, records, plan)
+  proof long_values_are_stored_once(writer, records, plan)
   take writer.output
 }
 
@@ -126,6 +129,7 @@ fn Writer.write_row(
   spec before = self
   count = parts.gather(cells, base, edit @scratch)
   proof unfold stored_size(cells, base, plan.sharing)
+  proof unfold size_of(@scratch[..count], plan.sharing)
   (values, width) =
     parts.append_row(records, plan.sharing, @references, @scratch[..count], edit @output)
 

@@ -39,7 +39,9 @@ spec fn stored_at(records: Records, plan: Plan, row: Int) -> [Cell] {
   stored_cells(records.row(source_at(plan, row)), base_at(records, plan, row), records.field_count)
 }
 
-spec fn entry_at(plan: Plan, row: Int) -> Int { 19 + 9 * row + max(row - plan.templates.size, 0) }
+spec fn entry_at(plan: Plan, row: Int) -> Int {
+  plan.header_size() + 9 * row + max(row - plan.templates.size, 0)
+}
 
 spec fn table_at(records: Records, plan: Plan, index: Int) -> Int {
   entry_at(plan, row_count(plan)) + index * layout.table_size(records.field_count)
@@ -57,8 +59,9 @@ spec fn rows_size(plan: Plan, rows: Int) -> Int {
 }
 
 spec fn has_header(bytes: [u8], records: Records, plan: Plan) -> Bool {
-  bytes.size >= 19
-    and bytes[..4] == "BID1".bytes
+  bytes.size >= plan.header_size()
+    and bytes[..4] == (if plan.sharing.values.size == 0 { "BID1".bytes } else { "BID2".bytes })
+    and layout.shared_value_count(bytes) == plan.sharing.values.size
     and layout.number(bytes, 4, 4) == plan.size
     and layout.record_count(bytes) == records.count
     and layout.table_count(bytes) == table_count(plan)
@@ -108,7 +111,8 @@ spec fn Writer.has_row(self, records: Records, plan: Plan, row: Int) -> Bool {
     and has_row(@output, records, plan, @references, row, index)
 }
 
-// The output has the header, the first rows with their entries and tables, and room for the rest.
+// The output has the header, the shared values, the first rows with their entries and tables, and
+// room for the rest.
 spec fn Writer.has_written(self, records: Records, plan: Plan, rows: Int) -> Bool {
   0 <= rows <= row_count(plan)
     and @scratch.size == records.field_count
@@ -118,6 +122,14 @@ spec fn Writer.has_written(self, records: Records, plan: Plan, rows: Int) -> Boo
     and @tables_written <= table_count(plan)
     and @output.size == plan.rows_start(records) + rows_size(plan, rows)
     and has_header(@output, records, plan)
+    and @references.size == plan.sharing.uses.size
+    and parts.has_shared_values(
+      @output,
+      records,
+      plan.sharing,
+      @references,
+      plan.tables_end(records),
+    )
     and (every table in 0..plan.field_sets.size { @has_table(records, plan, table) })
     and (every row in 0..rows { @has_row(records, plan, row) })
 }
@@ -126,9 +138,9 @@ proof fn plan_has_room(records: Records, plan: Plan) {
   require is_writable(records, plan)
   claim plan.placements.size == records.count and plan.templates.size <= 255
   claim every template in plan.templates { template.source < records.count }
-  claim rows_size(plan, 0) == 0
+  claim rows_size(plan, 0) == 0 and plan.sharing.is_for(records)
   claim plan.rows_start(records) + rows_size(plan, row_count(plan)) == plan.size
-  claim entry_at(plan, row_count(plan)) <= plan.rows_start(records),
+  claim entry_at(plan, row_count(plan)) <= plan.tables_end(records),
     plan.size <= format.max_batch_size
 }
 
@@ -143,16 +155,16 @@ proof fn row_is_planned(records: Records, plan: Plan, row: Int) {
   claim rows_size(plan, row + 1) <= rows_size(plan, row_count(plan))
 }
 
-// A table that's in use and isn't written yet has a place before the rows.
+// A table that's in use and isn't written yet has a place among the tables.
 proof fn table_has_room(writer: Writer, records: Records, plan: Plan, rows: Int, table: Int) {
   require writer.has_written(records, plan, rows), 0 <= table < plan.field_sets.size
   require plan.table_users[table] > 0, writer.table_indexes[table] is none
   claim writer.tables_written < table_count(plan)
-  claim table_at(records, plan, writer.tables_written + 1) <= plan.rows_start(records)
+  claim table_at(records, plan, writer.tables_written + 1) <= plan.tables_end(records)
 }
 
 proof fn header_stays(a: [u8], b: [u8], records: Records, plan: Plan) {
-  require has_header(a, records, plan), agree(a, b, 0, 19)
+  require has_header(a, records, plan), agree(a, b, 0, plan.header_size())
   claim has_header(b, records, plan)
 }
 
@@ -196,7 +208,7 @@ proof fn table_was_added(
   spec size = layout.table_size(records.field_count)
 
   require is_writable(records, plan), before.has_written(records, plan, rows)
-  require 0 <= added < plan.field_sets.size, start + size <= plan.rows_start(records)
+  require 0 <= added < plan.field_sets.size, start + size <= plan.tables_end(records)
   require plan.table_users[added] > 0, before.table_indexes[added] is none
   require after.scratch.size == before.scratch.size, after.tables_start == before.tables_start
   require after.references == before.references
@@ -210,6 +222,14 @@ proof fn table_was_added(
   claim after.has_written(records, plan, rows)
 
   scaling_keeps_order(0, before.tables_written, size)
+  parts.shared_values_stay(
+    before.output,
+    after.output,
+    records,
+    plan.sharing,
+    before.references,
+    plan.tables_end(records),
+  )
   prove every table in 0..plan.field_sets.size { after.has_table(records, plan, table) } by {
     if before.table_indexes[table] is some(index) {
       parts.table_stays(
@@ -249,6 +269,14 @@ proof fn row_was_added(
   claim after.has_written(records, plan, added + 1)
 
   header_stays(before.output, after.output, records, plan)
+  parts.shared_values_stay(
+    before.output,
+    after.output,
+    records,
+    plan.sharing,
+    before.references,
+    plan.tables_end(records),
+  )
   prove every table in 0..plan.field_sets.size { after.has_table(records, plan, table) } by {
     if before.table_indexes[table] is some(index) {
       parts.table_stays(
@@ -275,7 +303,8 @@ spec fn Writer.is_finished(self, records: Records, plan: Plan) -> Bool {
 proof fn header_is_finished(writer: Writer, records: Records, plan: Plan) {
   require writer.is_finished(records, plan)
   claim has_header(writer.output, records, plan) and layout.is_batch(writer.output)
-  claim layout.tables_end(writer.output) == plan.rows_start(records)
+  claim layout.tables_end(writer.output) == plan.tables_end(records)
+    and plan.sharing.is_for(records)
   claim is_writable(records, plan) and plan.placements.size == records.count
 }
 
@@ -294,6 +323,16 @@ proof fn row_reads_back(writer: Writer, records: Records, plan: Plan, row: Int, 
   claim (layout.slot_number(bytes, entry, field) != 0) == (cells[field] != base[field])
   claim if cells[field] != base[field] {
     layout.row_value(bytes, entry, field) == records.value_of(cells[field])
+  }
+
+  claim if cells[field] != base[field] {
+    index = layout.slot_number(bytes, entry, field) - 1
+    stored_at(records, plan, row).get(index) == cells[field]
+  }
+
+  claim if cells[field] != base[field] and plan.sharing.has(cells[field]) {
+    layout.row_span(bytes, entry, field)
+      == parts.shared_span(bytes, writer.references, cells[field])
   }
 
   unfold writer.is_finished(records, plan)
@@ -398,5 +437,66 @@ proof fn batch_is_finished(writer: Writer, records: Records, plan: Plan) {
     }
   } by {
     table_is_shared(writer, records, plan, a, b)
+  }
+}
+
+proof fn value_is_stored_once(
+  writer: Writer,
+  records: Records,
+  plan: Plan,
+  row_a: Int,
+  field_a: Int,
+  row_b: Int,
+  field_b: Int,
+) {
+  spec bytes = writer.output
+
+  require writer.is_finished(records, plan), plan.sharing.is_on
+  require 0 <= row_a < row_count(plan), 0 <= field_a < records.field_count
+  require 0 <= row_b < row_count(plan), 0 <= field_b < records.field_count
+
+  claim not layout.is_stored_twice(bytes, row_a, field_a, row_b, field_b)
+
+  if not layout.is_stored_twice(bytes, row_a, field_a, row_b, field_b) { return }
+  header_is_finished(writer, records, plan)
+  prove layout.row_entry(bytes, row_a) == entry_at(plan, row_a)
+    and layout.row_entry(bytes, row_b) == entry_at(plan, row_b)
+  unfold layout.is_stored_twice(bytes, row_a, field_a, row_b, field_b)
+  row_reads_back(writer, records, plan, row_a, field_a)
+  row_reads_back(writer, records, plan, row_b, field_b)
+  (a, b) =
+    (records.row(source_at(plan, row_a))[field_a], records.row(source_at(plan, row_b))[field_b])
+  cells_stand_for_values(records, a, b)
+  prove a == b and value_size(a) >= 32
+  index_a = layout.slot_number(bytes, entry_at(plan, row_a), field_a) - 1
+  index_b = layout.slot_number(bytes, entry_at(plan, row_b), field_b) - 1
+  prove row_a != row_b or index_a != index_b
+  row_is_counted(records, plan, row_a)
+  row_is_counted(records, plan, row_b)
+  long_value_is_shared(records, plan.rows(records), plan.sharing, row_a, index_a, row_b, index_b)
+}
+
+proof fn row_is_counted(records: Records, plan: Plan, row: Int) {
+  require is_writable(records, plan), 0 <= row < row_count(plan)
+  claim uses.are_counted(records, plan.rows(records), plan.sharing)
+  claim row < plan.rows(records).size and plan.rows(records)[row] == stored_at(records, plan, row)
+}
+
+proof fn long_values_are_stored_once(writer: Writer, records: Records, plan: Plan) {
+  require writer.is_finished(records, plan)
+  claim if plan.sharing.is_on { layout.stores_long_values_once(writer.output) }
+
+  if not plan.sharing.is_on { return }
+  header_is_finished(writer, records, plan)
+  prove every row_a in 0..row_count(plan) {
+    every row_b in 0..row_count(plan) {
+      every field_a in 0..records.field_count {
+        every field_b in 0..records.field_count {
+          not layout.is_stored_twice(writer.output, row_a, field_a, row_b, field_b)
+        }
+      }
+    }
+  } by {
+    value_is_stored_once(writer, records, plan, row_a, field_a, row_b, field_b)
   }
 }
