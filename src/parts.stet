@@ -81,7 +81,6 @@ pub fn append_shared_values(
   var references = List.filled(sharing.uses.size, u32(0))
   for index, cell in sharing.values {
     invariant output.size == start + shared_size(sharing.values[..index])
-    invariant agree(old output, output, 0, start)
     invariant every done in 0..index {
       earlier = sharing.values[done]
       has_value(
@@ -97,11 +96,9 @@ pub fn append_shared_values(
     spec before = output
     spec before_references = references
     prove records.knows(cell) and long_number(cell) > 0
-    prove shared_size(sharing.values[..index + 1]) <= sharing.size
     output.put_le32(value_size(cell))
     references[long_number(cell)] = u32(output.size - start)
     records.append_value(cell, edit output)
-    prove has_value(output, records, cell, before.size + 4, start, output.size)
     prove agree(before, output, 0, before.size)
     prove every done in 0..index {
       earlier = sharing.values[done]
@@ -352,13 +349,6 @@ pub proof fn shared_values_stay(
   require has_shared_values(a, records, sharing, references, start)
   require agree(a, b, start, start + sharing.size)
   claim has_shared_values(b, records, sharing, references, start)
-
-  end = start + sharing.size
-  prove every cell in sharing.values {
-    has_value(b, records, cell, start + reference_to(references, cell), start, end)
-  } by {
-    value_stays(a, b, records, cell, start + reference_to(references, cell), start, end, end)
-  }
 }
 
 pub proof fn cells_stay(
@@ -401,17 +391,13 @@ pub proof fn slot_reads_back(
 
   (cell, start) = (stored[index], values + offset(stored, sharing, index))
   unfold has_cells(bytes, records, sharing, references, values, width, stored)
-  scaling_keeps_order(index + 1, stored.size, width)
   prove offset(stored, sharing, index + 1)
     == offset(stored, sharing, index) + sharing.size_in_row(cell)
   prove layout.slot(bytes, values, width, index + 1) == slot_for(stored, sharing, index)
-  prove index == 0
-    or layout.slot(bytes, values, width, index) == slot_for(stored, sharing, index - 1)
   prove layout.slot_end(bytes, values, width, index) == start
   prove layout.slot_end(bytes, values, width, index + 1) == start + sharing.size_in_row(cell)
-  prove appears_at(bytes, bytes_in_row(records, sharing, references, cell), start)
   if sharing.has(cell) {
-    prove sharing.values.has(cell) and cell != absent by { unfold sharing.is_for(records) }
+    prove sharing.values.has(cell) and cell != absent
     reference_reads_back(bytes, reference_to(references, cell), start)
     from = layout.tables_end(bytes)
     prove has_value(
@@ -422,15 +408,6 @@ pub proof fn slot_reads_back(
       from,
       from + sharing.size,
     )
-    unfold has_value(
-      bytes,
-      records,
-      cell,
-      from + reference_to(references, cell),
-      from,
-      from + sharing.size,
-    )
-    prove layout.slot_span(bytes, values, width, index + 1) == shared_span(bytes, references, cell)
   }
 }
 

@@ -301,7 +301,6 @@ pub fn Plan.without_template(
       placements[done].fits(records, tables.field_sets, @sharing, templates, done)
     }
 
-    invariant every left in record..placements.size { placements[left] == @placements[left] }
     invariant has_grown(old tables, tables)
 
     if placement.template == removed {

@@ -12,14 +12,6 @@ pub fn Plan.with_sharing(take self, records: Records, tables: Tables) -> Plan {
   var uses = List.filled(records.long_count() + 1, 0)
   all = all_records(records)
   count_uses(records, @templates, @placements, all, 1, edit uses)
-  prove every number in 1..uses.size { uses[number] == total_uses(@rows(records), number) } by {
-    counting.all_are_marked(
-      record_rows(records, @templates, @placements),
-      all,
-      records.count,
-      number,
-    )
-  }
 
   sharing = Sharing.of(records, uses)
   plan = resized(
@@ -62,8 +54,6 @@ fn Plan.revised(
 
   spec before = record_rows(records, @templates, @placements)
   spec after = record_rows(records, templates, placements)
-  prove every record in 0..records.count { has_moved[record] or before[record] == after[record] }
-  proof unfold are_counted(records, @rows(records), @sharing)
 
   var uses = copy @sharing.uses
   count_uses(records, @templates, @placements, has_moved, -1, edit uses)
@@ -132,7 +122,6 @@ fn count_uses(
   }
 
   for index, template in templates {
-    invariant uses.size == old uses.size
     invariant every number in 1..uses.size {
       uses[number] == (old uses)[number] + change * total_uses(own_rows[..index], number)
     }
@@ -141,7 +130,6 @@ fn count_uses(
   }
 
   for record, placement in placements {
-    invariant uses.size == old uses.size
     invariant every number in 1..uses.size {
       count = total_uses(own_rows, number) + marked_uses(rows, is_marked, record, number)
       uses[number] == (old uses)[number] + change * count
@@ -181,29 +169,11 @@ fn resized(
     users == 0 or has_user(old templates, old placements, table)
   }
 
-  for index, edit template in templates {
-    invariant templates.size == old templates.size
-    invariant every each in 0..templates.size {
-      was = (old templates)[each]
-      templates[each].source == was.source
-        and templates[each].row.table == was.row.table
-        and (each >= index
-          or templates[each].row.size
-            == stored_size(records.row(was.source), records.row(-1), sharing))
-    }
-
+  for edit template in templates {
     template.row.size = row_size(records.cells_of(template.source), records.blank(), sharing)
   }
 
   for record, edit placement in placements {
-    invariant placements.size == records.count
-    invariant every done in 0..record {
-      placements[done].template == (old placements)[done].template
-        and placements[done].fits(records, tables.field_sets, sharing, templates, done)
-    }
-
-    invariant every left in record..placements.size { placements[left] == (old placements)[left] }
-
     if not is_stale[record] { continue }
     base = base_of(records, templates, placement.template)
     placement.row.size = row_size(records.cells_of(record), base, sharing)
@@ -251,23 +221,5 @@ proof fn size_is_total(plan: Plan, records: Records) {
 
   prove every record, placement in plan.placements {
     placement.row.size == size_of(rows[record], plan.sharing)
-  }
-
-  sums_match(plan.templates, template => template.row.size, own_rows, plan.sharing)
-  sums_match(plan.placements, placement => placement.row.size, rows, plan.sharing)
-}
-
-proof fn sums_match<T: Exact>(
-  items: [T],
-  size: fn(T) -> Int,
-  rows: [List<Cell>],
-  sharing: Sharing,
-) {
-  require items.size == rows.size,
-    every index, item in items { size(item) == size_of(rows[index], sharing) }
-  claim items.sum(size) == total_size(rows, sharing)
-
-  if rows.size > 0 {
-    sums_match(items[..rows.size - 1], size, rows[..rows.size - 1], sharing)
   }
 }

@@ -124,7 +124,6 @@ pub fn count_row(cells: [Cell], base: [Cell], change: Int, edit uses: List<Int>)
   }
 
   for field, cell in cells {
-    invariant uses.size == old uses.size
     invariant every number in 1..uses.size {
       uses[number]
         == (old uses)[number] + change * uses_in(stored_cells(cells, base, field), number)

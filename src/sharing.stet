@@ -65,7 +65,6 @@ pub fn Sharing.of(records: Records, take uses: List<Int>) -> Sharing {
 
   var values = List<Cell>(), size: Size = 0, is_shared = List.filled(uses.size, false)
   for number in 1..uses.size {
-    invariant is_shared.size == uses.size and size == shared_size(values)
     invariant has_no_repeats(values)
     invariant every cell in values {
       long_number(cell) < number
@@ -76,12 +75,6 @@ pub fn Sharing.of(records: Records, take uses: List<Int>) -> Sharing {
 
     invariant every cell: Cell {
       if records.knows(cell) and is_shared.get(long_number(cell)) == true { values.has(cell) }
-    }
-
-    invariant every cell: Cell {
-      if records.knows(cell) and long_number(cell) < number and must_be_shared(cell, uses) {
-        values.has(cell)
-      }
     }
 
     // Most values are used once, and this saves looking them up.

@@ -37,13 +37,6 @@ pub spec fn are_counted(records: Records, rows: [List<Cell>], sharing: Sharing) 
     and every number in 1..sharing.uses.size { sharing.uses[number] == total_uses(rows, number) }
 }
 
-pub proof fn all_are_marked(rows: [List<Cell>], is_marked: [Bool], count: Int, number: Int) {
-  require 0 <= count <= rows.size, is_marked.size == rows.size, every mark in is_marked { mark }
-  claim marked_uses(rows, is_marked, count, number) == total_uses(rows[..count], number)
-
-  if count > 0 { all_are_marked(rows, is_marked, count - 1, number) }
-}
-
 // If only marked rows differ, then the others have the same uses in both.
 pub proof fn unmarked_uses_stay(
   a: [List<Cell>],
@@ -83,11 +76,7 @@ pub proof fn size_stays(
   prove every index, cell in row { a.has(cell) == b.has(cell) } by {
     places_are_counted(row, index, index, long_number(cell))
     prove records.knows(cell)
-    unfold a.is_for(records)
-    unfold b.is_for(records)
   }
-
-  prove values_size(row, a) == values_size(row, b)
 }
 
 // A value of 32 bytes or more that's in two places is shared.
@@ -109,30 +98,18 @@ pub proof fn long_value_is_shared(
   claim sharing.has(rows[a][i])
 
   number = long_number(rows[a][i])
-  places_are_counted(rows[a], i, if a == b { j } else { i }, number)
-  places_are_counted(rows[b], j, j, number)
   rows_are_counted(rows, a, b, number)
-  unfold sharing.is_for(records)
-  unfold are_counted(records, rows, sharing)
-  prove sharing.uses[number] >= 2
 }
 
 proof fn places_are_counted(row: [Cell], i: Int, j: Int, number: Int) {
   require 0 <= i < row.size, 0 <= j < row.size, long_number(row[i]) == number, row[j] == row[i]
   claim uses_in(row, number) >= 1 + Int(i != j)
-
-  cut = max(i, j)
-  prove uses_in(row, number) == uses_in(row[..cut], number) + uses_in(row[cut..], number)
 }
 
 proof fn rows_are_counted(rows: [List<Cell>], a: Int, b: Int, number: Int) {
   require 0 <= a < rows.size, 0 <= b < rows.size
   claim total_uses(rows, number)
     >= uses_in(rows[a], number) + if a == b { 0 } else { uses_in(rows[b], number) }
-
-  cut = max(a, b)
-  prove total_uses(rows, number)
-    == total_uses(rows[..cut], number) + total_uses(rows[cut..], number)
 }
 
 // How many fewer bytes a row's values take if it refers to the given ones.
@@ -162,9 +139,6 @@ proof fn rows_shrink(records: Records, rows: [List<Cell>], sharing: Sharing) {
   row = rows.last() else return
   rows_shrink(records, rows[..rows.size - 1], sharing)
   values_shrink(records, row, sharing)
-  prove size_of(row, sharing) + saving(row, sharing.values) <= size_of(row, Sharing.off()) by {
-    scaling_keeps_order(width_of(row, sharing), width_of(row, Sharing.off()), row.size)
-  }
 }
 
 proof fn values_shrink(records: Records, row: [Cell], sharing: Sharing) {
@@ -189,10 +163,6 @@ proof fn values_pay(records: Records, rows: [List<Cell>], sharing: Sharing, coun
   if count == 0 { return }
   (earlier, value) = (sharing.values[..count - 1], sharing.values[count - 1])
   values_pay(records, rows, sharing, count - 1)
-  unfold sharing.is_for(records)
-  unfold are_counted(records, rows, sharing)
-  prove values == earlier + [value]
-  prove sharing.uses[long_number(value)] == total_uses(rows, long_number(value))
   each_row_saves(records, rows, earlier, value)
 }
 
@@ -207,8 +177,6 @@ proof fn each_row_saves(records: Records, rows: [List<Cell>], values: [Cell], va
   row = rows.last() else return
   each_row_saves(records, rows[..rows.size - 1], values, value)
   each_place_saves(records, row, values, value)
-  prove total_uses(rows, long_number(value))
-    == total_uses(rows[..rows.size - 1], long_number(value)) + uses_in(row, long_number(value))
 }
 
 proof fn each_place_saves(records: Records, row: [Cell], values: [Cell], value: Cell) {
@@ -220,6 +188,4 @@ proof fn each_place_saves(records: Records, row: [Cell], values: [Cell], value: 
   cell = row.last() else return
   each_place_saves(records, row[..row.size - 1], values, value)
   numbers_stand_for_cells(records, cell, value)
-  prove uses_in(row, long_number(value))
-    == uses_in(row[..row.size - 1], long_number(value)) + Int(cell == value)
 }

@@ -467,10 +467,11 @@ proof fn value_is_stored_once(
   (a, b) =
     (records.row(source_at(plan, row_a))[field_a], records.row(source_at(plan, row_b))[field_b])
   cells_stand_for_values(records, a, b)
+
+  // So one long cell is in two slots. But then it's shared, and both lead to the same bytes.
   prove a == b and value_size(a) >= 32
   index_a = layout.slot_number(bytes, entry_at(plan, row_a), field_a) - 1
   index_b = layout.slot_number(bytes, entry_at(plan, row_b), field_b) - 1
-  prove row_a != row_b or index_a != index_b
   row_is_counted(records, plan, row_a)
   row_is_counted(records, plan, row_b)
   long_value_is_shared(records, plan.rows(records), plan.sharing, row_a, index_a, row_b, index_b)
@@ -487,7 +488,6 @@ proof fn long_values_are_stored_once(writer: Writer, records: Records, plan: Pla
   claim if plan.sharing.is_on { layout.stores_long_values_once(writer.output) }
 
   if not plan.sharing.is_on { return }
-  header_is_finished(writer, records, plan)
   prove every row_a in 0..row_count(plan) {
     every row_b in 0..row_count(plan) {
       every field_a in 0..records.field_count {
