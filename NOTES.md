@@ -17,6 +17,7 @@ None.
 ## Other rules
 - A template that only breaks even is dropped, just as it wouldn't be added.
 - Templates aren't added as a group, even if they'd pay as one. The search needn't find every template that later becomes needless.
+- If the search that counts sharing ends larger than the batch with sharing off, that batch's templates are used instead. Each of those paid by itself without sharing, and any that's found not to pay with it is dropped.
 - The same records, with the same options, always encode to the same bytes.
 - Encoding leaves the builder as it was, so more records can be added and the whole batch encoded again.
 - A batch that's too large is refused when it's encoded, and not as records are added. The limit applies to the finished bytes.

@@ -28,17 +28,30 @@ Records and fields are numbered from 0. A value is any bytes, or `none` if it's 
 |-|-|
 | `Builder.new(field_count)` | Starts a batch whose records each have that many fields, up to 65,535. |
 | `builder.add(values)` | Copies in a record. It fails if the record has the wrong number of fields, or a value of 2 GiB or more, or if the builder already holds 2^31 different values of over 4 bytes. |
-| `builder.encode(max_templates: 16)` | Picks templates, up to 255 if you allow it, and returns the bytes. It fails if they'd take 2 GiB or more. |
+| `builder.encode(max_templates: 16, share_values: false)` | Picks templates, up to 255 if you allow it, stores repeated values once if you ask, and returns the bytes. It fails if they'd take 2 GiB or more. |
 | `Batch.open(bytes)` | Checks the header and borrows the bytes. It fails if they aren't one whole batch. |
 | `batch.get(record, field)` | Returns a slice of the bytes, or `none`. It fails if there's no such record or field, or it meets an impossible offset. |
-| `batch.record_count` | How many records there are. There are also `field_count`, `template_count` and `table_count`. |
+| `batch.record_count` | How many records there are. There are also `field_count`, `template_count`, `table_count` and `shared_value_count`. |
 
 There's no checksum, so damage in transit can give wrong values.
 
+## Sharing values
+A record has one template, so a device or a page that varies apart from its site is stored again and again. With `builder.encode(share_values: true)`, the batch keeps such a value once, and each record or template that would store it has a reference of 4 bytes. Values match when they're equal byte for byte, in any fields. The batch is never larger than with sharing off.
+
+Bidders use the same calls, but **upgrade them first.** A release from before sharing refuses to open a batch that shares anything, with `not_a_batch`. A batch that shares nothing is in the old format, and its `shared_value_count` is 0.
+
+A value of s bytes that n places would store is shared if (n - 1) × s > 4 × n + 8. That's when it saves bytes by itself, after paying for its references, 4 bytes for its size, and 4 for the longer header. A template is one place, however many records use it.
+
+| A value's bytes | 0 to 4 | 5 | 6 | 7 | 8 | 9 or 10 | 11 to 16 | 17 or more |
+|-|-:|-:|-:|-:|-:|-:|-:|-:|
+| Places that it takes to be shared | never | 14 | 8 | 6 | 5 | 4 | 3 | 2 |
+
 ## How it works
-A record stores only the fields that differ from its template, and an offset table says which of its slots each is in. Lengths and absence are in the slots, so all records that override the same fields share one table. A read looks in the record's table, and then at most in its template's. src/format.stet describes the bytes.
+A record stores only the fields that differ from its template, and an offset table says which of its slots each is in. Lengths and absence are in the slots, so all records that override the same fields share one table. A read looks in the record's table, and then at most in its template's, and follows at most one reference. src/format.stet describes the bytes.
 
 The encoder proposes a template from a sample, works out the exact size of the whole batch with it, and keeps it only if that's smaller. At the end it tries the batch without each template: its records each take whichever other gives the smallest row, or all go to one other template, or to none. It drops the template if the batch is no larger, and goes on until none can be dropped. This is a greedy search, so it may not find the smallest layout, and may keep a template that some other split of its records would make needless.
+
+With sharing on, each trial's size counts the values that it would share, so a template has to beat sharing alone. Which records to move is then only estimated. The encoder also searches with sharing off. If that batch is smaller, it takes those templates instead, shares values among their rows, and drops the templates that no longer pay.
 
 A table takes a byte for each field, or two if there are over 255. So very wide records that each override different fields gain little.
 
@@ -53,30 +66,47 @@ test/bench.stet makes up requests of 40 fields from 24 sites. These are rough fi
 
 Encoding takes about one pass over the records for each template, and more when they need many tables. 100,000 requests of 100 fields, of which 20 vary at random, take 9 µs a record with 16 templates and 60 µs with 255. A builder holds 8 bytes for each field of each record, even an absent one.
 
+The benchmark's mixed requests also have one of 300 pages, 100 devices and 50 cities, each drawn apart from the site. Each pair of figures is with sharing off, and then on, and the limit is 16 templates.
+
+| Mixed records in a batch | Bytes a record | With no templates | Add and encode a record | Read a random field |
+|-:|-:|-:|-:|-:|
+| 100 | 377, 298 | 756, 422 | 3.1, 16 µs | 10, 11 ns |
+| 1,000 | 306, 124 | 748, 237 | 1.4, 5.3 µs | 11, 13 ns |
+| 100,000 | 295, 76 | 744, 193 | 2.3, 6.2 µs | 23, 24 ns |
+
+Those times are the best of four runs. With sharing on, `encode` usually takes 3 to 6 times as long. The most that was measured is 8 times, with 255 templates and values that were mostly unique. Peak memory, counting the builder, was at most 15% higher in two batches of 100,000.
+
 ## What's proved
 The claims are in proved.stet, bidbatch.stet, src/reader.stet and src/writer.stet. src/layout.stet says what a batch's bytes mean.
 
-Of every batch that `encode` returns:
+Of every batch that `encode` returns, with sharing on or off:
 - It opens, and `get` returns every field exactly as it was given to `add`, whether absent, empty or anything else.
 - A record stores exactly the fields that differ from its template, and records that override the same fields have the same offset table.
-- It has no more templates than you allow. With n of them, it's at least n bytes smaller than the same records encoded with none.
+- It has no more templates than you allow. With n of them, it's at least n bytes smaller than the same records encoded with none and with sharing off.
+- It starts with the old format's "BID1" exactly when it shares nothing, and with sharing off it shares nothing.
+
+With sharing on:
+- No value of 32 bytes or more is stored twice. Wherever records or templates have equal ones, they're the same bytes of the batch.
+- The batch is never larger than with sharing off and the same limit, and is never refused if that one isn't.
+- If it has templates, it's smaller than with sharing on and none allowed.
 
 Of reading, whatever the bytes:
 - `open` and `get` finish, and never panic or allocate.
-- They succeed exactly when the parts that they need exist and are sound, and `get` returns what the format says. That's the record's own value or its template's own, so a template can't refer to another.
+- They succeed exactly when the parts that they need exist and are sound, and `get` returns what the format says. That's the record's own value or its template's own, so a template can't refer to another. What a reference points to is returned as it is, so a shared value can't either.
 
 Of building:
 - `add` refuses just the records that the table above lists, and then leaves the builder as it was.
 - The writer makes exactly as many bytes as were worked out when the templates were chosen.
-- `encode` never loops forever, and never refuses records that would take under 2 GiB with no templates. They then take no more than if each was stored whole with a table of its own.
+- `encode` never loops forever, and never refuses records that would take under 2 GiB with no templates, counting sharing if it's on. They then take no more than if each was stored whole with a table of its own.
 
-The proofs about `add` and `encode` cover the calls that don't panic. Writing the bytes is proved never to panic, but adding records and choosing templates keep checks on their indexes, sums and sizes at run time. Nothing covers running out of memory.
+The proofs about `add` and `encode` cover the calls that don't panic. Writing the bytes is proved never to panic, but adding records and choosing templates and shared values keep checks on their indexes, sums and sizes at run time. Nothing covers running out of memory.
 
 ## What's only tested
 - That a read takes a fixed number of steps. Two tests would run out of steps if it walked over the records or the fields. Another checks that the reader's source has no loop, and makes only calls from a short list.
-- That each template pays for itself. A plain model works out the batch's size without it, in the ways that "How it works" lists.
+- That each template pays for itself. A plain model works out the batch's size without it, in the ways that "How it works" lists. With sharing on, it tries just the first of those.
+- That values of under 32 bytes are shared just as "Sharing values" says, and that none is shared from only one place.
 - That the search finds templates at all, and good ones. An encoder that never added one would pass the proofs.
-- That encoding's time grows no faster than the number of templates, and that its memory stays within a few times the records' size. test/scaling.stet checks batches of many shapes.
+- That encoding's time grows no faster than the number of templates, and that its memory stays within a few times the records' size. test/scaling.stet checks batches of many shapes, and on four that sharing takes under 20 times as long.
 - That records which only fit in 2 GiB with templates get encoded. That depends on the search finding them.
-- That there are no unused tables, templates or bytes, that templates share tables too, and that each is one of the records. A second, plain reader checks these.
+- That there are no unused tables, templates, shared values or bytes, that templates share tables too, and that each template is one of the records. A second, plain reader checks these.
 - The default limit of 16 templates, that the same records give the same bytes, and which error a refusal gives.
