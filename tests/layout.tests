@@ -24,6 +24,7 @@ pub fn expect_layout(bytes: [u8], records: [Record], share_values: Bool = false)
 
   tables_start = header + 9 * template_count + 10 * records.size
   width = if field_count > 255 { 2 } else { 1 }
+  expect table_count <= template_count + records.size and table_count * field_count <= bytes.size
   tables = List.filled_by(table_count, table => {
     List.filled_by(field_count, field => {
       number(bytes, tables_start + (table * field_count + field) * width, width)

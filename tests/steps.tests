@@ -2,8 +2,8 @@
 
 import bidbatch { Batch, Builder }
 
-// Tests aren't optimized, and one is stopped after 60 billion steps. These two take a small part of
-// that, and would take many times the limit if a read walked over the records or the fields. So
+// Tests aren't optimized, and one is stopped after 60 billion steps. These three take a small part
+// of that, and would take many times the limit if a read walked over the records or the fields. So
 // don't give them a `set_time_limit`, which lifts it.
 test "the last of many records is reached without passing the others" {
   count = 200_000
@@ -22,6 +22,19 @@ test "the last of many fields is reached without passing the others" {
   var builder = Builder.new(65_535)
   builder.add(values)
   expect read_often(builder.encode(), 0, 65_534) == 3
+}
+
+test "the last of many shared values is reached without passing the others" {
+  count = 100_000
+  var builder = Builder.new(2)
+  for id in 0..count {
+    value = id.zero_pad(32)
+    builder.add([value.bytes, value.bytes])
+  }
+
+  bytes = builder.encode(0, share_values: true)
+  expect Batch.open(bytes).shared_value_count == count
+  expect read_often(bytes, count - 1, 1) == 32
 }
 
 // Returns the size of a value, after opening the batch and reading it many times.
