@@ -91,7 +91,7 @@ With sharing on:
 - If it has templates, it's smaller than with sharing on and none allowed.
 
 Of reading, whatever the bytes:
-- `open` and `get` take a fixed number of steps, as Stet counts them, and never panic or allocate. Tests of large batches and of the reader's source check the steps too.
+- `open` and `get` finish, and never panic or allocate.
 - They succeed exactly when the parts that they need exist and are sound, and `get` returns what the format says. That's the record's own value or its template's own, so a template can't refer to another. What a reference points to is returned as it is, so a shared value can't either.
 
 Of building:
@@ -102,6 +102,7 @@ Of building:
 The proofs about `add` and `encode` cover the calls that don't panic. Writing the bytes is proved never to panic, but adding records and choosing templates and shared values keep checks on their indexes, sums and sizes at run time. Nothing covers running out of memory.
 
 ## What's only tested
+- That a read takes a fixed number of steps. Three tests would run out of steps if it walked over the records, the fields or the shared values. Another checks that the reader's source has no loop, and makes only calls from a short list.
 - That each template pays for itself. A plain model works out the batch's size without it, in the ways that "How it works" lists. With sharing on, it tries just the first of those.
 - That values of under 32 bytes are shared just as "Sharing values" says, and that none is shared from only one place.
 - That the search finds templates at all, and good ones. An encoder that never added one would pass the proofs.

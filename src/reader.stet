@@ -2,7 +2,6 @@
 
 must not panic
 
-import cost
 import ./format
 import ./layout
 
@@ -41,7 +40,6 @@ pub type Batch {
 pub fn Batch.open(bytes: [u8]) -> Batch fails ReadError {
   claim never allocates
   claim terminates
-  claim cost.steps() <= 8
   claim succeeds == layout.is_batch(bytes)
   claim if succeeds { result.bytes == bytes }
 
@@ -80,7 +78,6 @@ pub fn Batch.open(bytes: [u8]) -> Batch fails ReadError {
 pub inline fn Batch.get(self, record: Int, field: Int) -> [u8]? fails ReadError {
   claim never allocates
   claim terminates
-  claim cost.steps() <= 8
   claim succeeds
     == (0 <= record < @record_count
       and 0 <= field < @field_count

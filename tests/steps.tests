@@ -78,7 +78,6 @@ fn callees(code: Str) -> List<Text> {
   for at in code.find_all_bytes("(") {
     path = code[..at].split_in(punctuation).last() else continue
     if path.is_empty() or path.starts_with(":") or path.starts_with("layout.") { continue }
-    if path == "cost.steps" { continue }  // Nor does this, which only a claim can call.
     names.push(path.split('.').last() else path)
   }
 
