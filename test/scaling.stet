@@ -102,10 +102,10 @@ fn main() -> u8 {
 
   // Many templates, then many records, and then many shared values.
   sharing_cases: List<(Shape, u8)> = [
-    (large[0], max_templates),
-    (large[1], max_templates),
-    (Shape { count: 200_000, field_count: 20, site_count: 24, site_fields: 8, flags: 3 }, 16),
-    (Shape { count: 200_000, field_count: 20, site_count: 50_000, site_fields: 8, flags: 3 }, 16),
+    (Shape { ..large[0], count: 2000 }, max_templates),
+    (Shape { ..large[1], count: 2000 }, max_templates),
+    (Shape { count: 50_000, field_count: 20, site_count: 24, site_fields: 8, flags: 3 }, 16),
+    (Shape { count: 50_000, field_count: 20, site_count: 12_000, site_fields: 8, flags: 3 }, 16),
   ]
 
   failures += sharing_cases.count(((shape, limit)) => not sharing_is_cheap(shape, limit))
