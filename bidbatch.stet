@@ -55,8 +55,17 @@ pub fn Builder.add(edit self, values: [[u8]?]) fails BuildError {
 //
 // With `share_values`, a value that several places would store is kept once. That takes a few times
 // as long, and bidders need a release that can read it.
-pub fn Builder.encode(self, max_templates: u8 = 16, share_values: Bool = false) -> List<u8>
-    fails BuildError {
+//
+// `templates_from` names records, counted from 0, to try as templates before the search does. Each
+// in turn takes a place if it makes the batch smaller, until `max_templates` of them have.
+pub fn Builder.encode(
+  self,
+  max_templates: u8 = 16,
+  share_values: Bool = false,
+  templates_from: [Int] = [],
+) -> List<u8> fails BuildError {
+  spec names_exist = every record in templates_from { 0 <= record < @record_count() }
+
   claim terminates
   claim if succeeds { writer.holds(result, @records) }
   claim if succeeds {
@@ -79,16 +88,21 @@ pub fn Builder.encode(self, max_templates: u8 = 16, share_values: Bool = false) 
   }
 
   claim if succeeds and max_templates == 0 { result.size == @plain_size(share_values) }
-  claim if @plain_size(share_values) < 1 << 31 { succeeds }
+  claim if names_exist and @plain_size(share_values) < 1 << 31 { succeeds }
 
   // Nor does sharing, and it does nothing unless it's asked for.
-  claim if succeeds { result.size <= @size_when_off(max_templates) }
-  claim if @size_when_off(max_templates) < 1 << 31 { succeeds }
+  claim if succeeds { result.size <= @size_when_off(max_templates, templates_from) }
+  claim if names_exist and @size_when_off(max_templates, templates_from) < 1 << 31 { succeeds }
   claim if succeeds and not share_values {
-    result.size == @size_when_off(max_templates) and layout.shared_value_count(result) == 0
+    result.size == @size_when_off(max_templates, templates_from)
+      and layout.shared_value_count(result) == 0
   }
 
-  plan = choose.best_plan(@records, max_templates, share_values)
+  for record in templates_from {
+    if not (0 <= record < @records.count) { fail :no_such_record(record) }
+  }
+
+  plan = choose.best_plan(@records, max_templates, share_values, templates_from)
   if plan.size > format.max_batch_size { fail :too_large }
   writer.write(@records, plan)
 }
@@ -101,6 +115,8 @@ fn Builder.plain_size(self, share_values: Bool) -> Size {
 }
 
 // The size of the batch with sharing off, for claims.
-fn Builder.size_when_off(self, max_templates: u8) -> Size {
-  choose.search(@records, max_templates, false).plan.size
+fn Builder.size_when_off(self, max_templates: u8, named: [Int]) -> Size {
+  proved require @records.has_all(named)
+
+  choose.search(@records, max_templates, false, named).plan.size
 }

@@ -10,10 +10,11 @@ import ./tables { Tables }
 // The search ends after this many rounds in a row that add nothing.
 const max_misses = 4
 
-pub fn best_plan(records: Records, max_templates: u8, share_values: Bool) -> Plan {
-  spec size_when_off = search(records, max_templates, false).plan.size
+pub fn best_plan(records: Records, max_templates: u8, share_values: Bool, named: [Int]) -> Plan {
+  spec size_when_off = search(records, max_templates, false, named).plan.size
   spec size_with_none = plain(records, share_values).plan.size
 
+  proved require records.has_all(named)
   claim result.is_for(records) and result.sharing.is_on == share_values
   claim result.templates.size <= max_templates
   claim if share_values { result.size <= size_when_off } else { result.size == size_when_off }
@@ -21,10 +22,10 @@ pub fn best_plan(records: Records, max_templates: u8, share_values: Bool) -> Pla
   claim result.size <= size_with_none - min(result.templates.size, 1)
   claim if max_templates == 0 { result.size == size_with_none }
 
-  var unshared = search(records, max_templates, false)
+  var unshared = search(records, max_templates, false, named)
   if not share_values { return take unshared.plan }
 
-  var found = search(records, max_templates, true)
+  var found = search(records, max_templates, true, named)
   if found.plan.size <= unshared.plan.size { return take found.plan }
 
   // The search is greedy, so counting sharing can lead it to a larger batch. Sharing among the
@@ -47,9 +48,11 @@ pub fn plain(records: Records, share_values: Bool) -> Found {
   Found { plan, tables }
 }
 
-pub fn search(records: Records, max_templates: u8, share_values: Bool) -> Found {
+// The named records have first call on the places, and sampling fills any that are left.
+pub fn search(records: Records, max_templates: u8, share_values: Bool, named: [Int]) -> Found {
   spec size_with_none = plain(records, share_values).plan.size
 
+  proved require records.has_all(named)
   claim result.plan.is_from(records, result.tables) and result.plan.sharing.is_on == share_values
   claim result.plan.templates.size <= max_templates
   claim result.plan.size <= size_with_none - result.plan.templates.size
@@ -57,9 +60,42 @@ pub fn search(records: Records, max_templates: u8, share_values: Bool) -> Found 
 
   start = plain(records, share_values)
   var tables = take start.tables
-  var plan = add_templates(records, edit tables, take start.plan, max_templates)
+  var plan = add_named_templates(records, edit tables, take start.plan, max_templates, named)
+  plan = add_templates(records, edit tables, plan, max_templates)
   plan = drop_needless_templates(records, edit tables, plan)
   Found { plan, tables }
+}
+
+// Tries each named record once, in order, until the places are full. Like any other template, one
+// takes a place only if the whole batch gets smaller.
+fn add_named_templates(
+  records: Records,
+  edit tables: Tables,
+  take start: Plan,
+  max_templates: u8,
+  named: [Int],
+) -> Plan {
+  spec added = result.templates.size - old start.templates.size
+
+  proved require start.is_from(records, tables), records.has_all(named)
+  claim result.is_from(records, tables) and result.sharing.is_on == old start.sharing.is_on
+
+  // Each template saves at least a byte.
+  claim added >= 0 and result.size <= old start.size - added
+  claim added == 0 or result.templates.size <= max_templates
+  claim if added == 0 { result.size == old start.size }
+
+  var plan = start, tried = Set<Int>()
+  for source in named {
+    invariant plan.size + plan.templates.size <= old start.size + old start.templates.size
+
+    if plan.templates.size >= max_templates { break }
+    if not tried.add(source) { continue }
+    trial = plan.with_template(records, edit tables, source)
+    if trial.size < plan.size { plan = trial }
+  }
+
+  plan
 }
 
 // Adds templates one at a time, and keeps each only if the whole batch gets smaller.

@@ -21,13 +21,14 @@ pub fn long_number(cell: Cell) -> Size {
 }
 
 // Why a record can't be added, or a batch can't be encoded.
-pub type BuildError = wrong_field_count(Size) | too_large
+pub type BuildError = wrong_field_count(Size) | too_large | no_such_record(Int)
 
 BuildError is Shown {
   fn text(self) -> Text {
     match self {
       :wrong_field_count(count) => "a record's field count is {count}, which isn't its batch's"
       :too_large => "the batch would take 2 GiB or more"
+      :no_such_record(record) => "there's no record {record} to make a template from"
     }
   }
 }
@@ -100,6 +101,10 @@ pub spec fn Records.bytes_of(self, cell: Cell) -> [u8] {
 
 pub spec fn Records.value_of(self, cell: Cell) -> [u8]? {
   if cell == absent { none } else { some(@bytes_of(cell)) }
+}
+
+pub spec fn Records.has_all(self, numbers: [Int]) -> Bool {
+  every record in numbers { 0 <= record < @count }
 }
 
 // The cells of a record, for claims. Any other number gives the blank record's.

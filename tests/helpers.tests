@@ -9,6 +9,8 @@ pub fn record_of(line: Str) -> Record {
   line.split(',').map(value => if value == "-" { none } else { some(copy value.bytes) })
 }
 
+pub fn pad(number: Int, fill: u8, size: Size) -> Text { "{number}".pad_start(size, fill) }
+
 pub fn builder_of(field_count: Size, records: [Record]) -> Builder {
   var builder = Builder.new(u16(field_count))
   for record in records {

@@ -10,8 +10,12 @@ fn number(bytes: [u8], at: Int, width: Int) -> Int {
   total
 }
 
-// Accounts for every byte of a batch, given the records that it should hold.
-pub fn expect_layout(bytes: [u8], records: [Record], share_values: Bool = false) {
+// Accounts for every byte of a batch, given the records that it should hold. Returns its templates.
+pub fn expect_layout(
+  bytes: [u8],
+  records: [Record],
+  share_values: Bool = false,
+) -> ignorable List<Record> {
   (table_count, field_count, template_count) =
     (number(bytes, 12, 4), number(bytes, 16, 2), Int(bytes[18]))
   expect number(bytes, 4, 4) == bytes.size and number(bytes, 8, 4) == records.size
@@ -60,6 +64,7 @@ pub fn expect_layout(bytes: [u8], records: [Record], share_values: Bool = false)
 
   long_copies = (rows.unshared + rows.shared.values()).filter(value => value.size >= 32)
   if share_values { expect Set.of(long_copies).size == long_copies.size }
+  copy bases[1..]
 }
 
 type Rows {

@@ -1,7 +1,7 @@
 import bidbatch { Batch }
 import random
 import ./helpers {
-  FieldCount, Record, RecordCount, builder_of, read_all, record_of, records_of_runs,
+  FieldCount, Record, RecordCount, builder_of, pad, read_all, record_of, records_of_runs,
   similar_records,
 }
 import ./layout { expect_layout }
@@ -33,8 +33,6 @@ fn counts(bytes: [u8]) -> (Int, Int) {
   batch = Batch.open(bytes)
   (batch.template_count, batch.shared_value_count)
 }
-
-fn pad(number: Int, fill: u8, size: Size) -> Text { "{number}".pad_start(size, fill) }
 
 test "sites, pages and devices that vary apart are each stored once" {
   records = List.filled_by(1000, i => {

@@ -1,0 +1,122 @@
+import bidbatch { Batch, BuildError }
+import ./helpers { Record, builder_of, pad, read_all, record_of }
+import ./layout { expect_layout }
+
+// A batch, and the first record that's equal to each of its templates.
+data Encoded { bytes: List<u8>, sources: List<Int> }
+
+// Encodes records with some of them named, and checks the rules that hold for every batch.
+fn encode_naming(
+  records: [Record],
+  named: [Int],
+  max_templates: u8 = 16,
+  share_values: Bool = false,
+) -> Encoded {
+  builder = builder_of(records[0].size, records)
+  bytes = builder.encode(max_templates, share_values, templates_from: named)
+  expect read_all(bytes) == records
+
+  templates = expect_layout(bytes, records, share_values)
+  expect templates.size <= max_templates
+  if templates.size > 0 { expect bytes.size < builder.encode(0, share_values).size }
+  expect bytes.size <= builder.encode(max_templates, templates_from: named).size
+  Encoded { bytes, sources: templates.filter_map(template => records.find(template)) }
+}
+
+fn first_numbers(count: Size) -> List<Int> { List.filled_by(count, number => number) }
+
+// 16 sites have 5 requests each, and the rest have one.
+fn site(record: Int) -> Int {
+  if record < 80 { record % 16 } else { record }
+}
+
+// Records 0 to 9 are from one site, and 10 to 12 from another.
+fn two_sites() -> List<Record> {
+  List.filled_by(
+    13,
+    i => record_of(pad(i, '0', 8) + "," + (if i < 10 { "a" } else { "b" }).repeat(100)),
+  )
+}
+
+test "small sites that the search misses get templates when they're named" {
+  records = List.filled_by(1000, i => record_of(pad(i, '0', 8) + "," + pad(site(i), 's', 200)))
+  unnamed = encode_naming(records, [])
+  expect unnamed.bytes.size == 222_021 and unnamed.sources == []
+  named = encode_naming(records, first_numbers(16))
+  expect named.bytes.size == 209_177 and named.sources == first_numbers(16)
+}
+
+test "the first name takes the only place, even if a later one is better" {
+  worse = encode_naming(two_sites(), [10, 0], 1)
+  expect worse.bytes.size == 1392 and worse.sources == [10]
+  better = encode_naming(two_sites(), [0, 10], 1)
+  expect better.bytes.size == 685 and better.sources == [0]
+}
+
+test "the search fills the places that are left" {
+  Encoded { bytes, sources } = encode_naming(two_sites(), [10], 2)
+  expect bytes.size == 492 and sources is [10, 0..=9]
+}
+
+test "a repeated name takes one place" {
+  once = encode_naming(two_sites(), [10, 0], 2)
+  expect once.bytes.size == 492 and once.sources == [10, 0]
+  expect encode_naming(two_sites(), [10, 10, 0], 2) == once
+  expect encode_naming(two_sites(), [10, 0, 10], 2) == once
+}
+
+test "names change nothing if no templates are allowed" {
+  named = encode_naming(two_sites(), [0, 10], 0)
+  expect named.bytes.size == 1581 and named.sources == []
+  expect named == encode_naming(two_sites(), [], 0)
+}
+
+test "the first number that isn't a record is refused, whatever the limit" {
+  max_templates: u8 = each(0, 1, 16)
+  share_values = each(false, true)
+  builder = builder_of(2, two_sites())
+  expect builder.encode(max_templates, share_values, [0, 13, 99]) fails :no_such_record(13)
+  expect builder.encode(max_templates, share_values, [12, 99, 13]) fails :no_such_record(99)
+  expect builder.encode(max_templates, share_values, [0, 10, -1]) fails :no_such_record(-1)
+  expect builder.encode(1).size == 685
+}
+
+test "a batch with no records has none to name" {
+  expect builder_of(2, []).encode(templates_from: [0]) fails :no_such_record(0)
+}
+
+expect "{BuildError.no_such_record(13)}" == "there's no record 13 to make a template from"
+
+test "a field stays absent or empty whichever record is named" {
+  records = List.filled_by(4, i => {
+    record_of(pad(i, '0', 8) + "," + "a".repeat(100) + "," + ["-", "", "d1", "d1"][i])
+  })
+
+  (name, size, table_count) = each((0, 221, 3), (2, 222, 4))
+  Encoded { bytes, sources } = encode_naming(records, [name], 1)
+  batch = Batch.open(bytes)
+  expect sources == [name] and bytes.size == size and batch.table_count == table_count
+  expect batch.get(0, 2) is none and batch.get(1, 2) == "".bytes
+}
+
+test "names work with sharing on or off" {
+  records = List.filled_by(1000, i => {
+    last: Text = if i is 16 | 17 { "a".repeat(40) } else { "-" }
+    record_of(pad(i, '0', 8) + ",{pad(site(i), 's', 3)}".repeat(30) + ",{last}")
+  })
+
+  (name_count, share_values, size, shared_count) =
+    each((0, true, 139_141, 1), (16, false, 131_693, 0), (16, true, 131_669, 1))
+  Encoded { bytes, sources } = encode_naming(records, first_numbers(name_count), 16, share_values)
+  expect bytes.size == size and sources == first_numbers(name_count)
+  expect Batch.open(bytes).shared_value_count == shared_count
+}
+
+test "a list applies to one encoding, and always gives the same bytes" {
+  share_values = each(false, true)
+  builder = builder_of(2, two_sites())
+  unnamed = builder.encode(1, share_values)
+  named = builder.encode(1, share_values, [10])
+  expect named != unnamed and builder.encode(1, share_values) == unnamed
+  expect builder_of(2, two_sites()).encode(1, share_values, [10]) == named
+}
