@@ -1,5 +1,9 @@
 import bidbatch { Batch, BuildError }
-import ./helpers { Record, builder_of, pad, read_all, record_of }
+import random
+import ./helpers {
+  FieldCount, Record, RecordCount, builder_of, pad, read_all, record_of, records_of_runs,
+  similar_records,
+}
 import ./layout { expect_layout }
 
 // A batch, and the first record that's equal to each of its templates.
@@ -119,4 +123,89 @@ test "a list applies to one encoding, and always gives the same bytes" {
   named = builder.encode(1, share_values, [10])
   expect named != unnamed and builder.encode(1, share_values) == unnamed
   expect builder_of(2, two_sites()).encode(1, share_values, [10]) == named
+}
+
+test "a name that doesn't pay leaves its place to the next name, or to the search" {
+  records = two_sites() + [record_of("alone,unlike-the-others")]
+  expect encode_naming(records, [13, 10], 1).sources == [10]
+  expect encode_naming(records, [13], 1) == encode_naming(records, [], 1)
+
+  // Record 1's site already has a template.
+  expect encode_naming(records, [0, 1, 12], 2).sources == [0, 12]
+}
+
+// Two equal records with one value of n bytes save a row of n + 1. The template costs an entry of 9
+// bytes, and a table of 1.
+test "a name that only breaks even takes no place" {
+  saving = each(-1, 0, 1)
+  records = records_of_runs(1, "x{9 + saving} | x{9 + saving} | a50 | a50")
+  expect encode_naming(records, [0, 2], 1).sources == [if saving > 0 { 0 } else { 2 }]
+}
+
+// Site b saves less than its tables cost, so it only pays once another site has paid for them.
+test "a name that didn't pay isn't tried again where it's repeated" {
+  records = List.filled_by(43, id => {
+    letter = if id < 20 { "a" } else if id < 23 { "b" } else { "c" }
+    record_of("{id},{letter.repeat(30)}" + ",-".repeat(98))
+  })
+
+  expect encode_naming(records, [0, 20, 23], 2).sources == [0, 20]
+  expect encode_naming(records, [20, 0, 20, 23], 2).sources == [0, 23]
+}
+
+test "with sharing on, a name has to beat sharing alone to take a place" {
+  records = records_of_runs(8, "a100 | a100" + " | b4 c4 d4".repeat(4))
+  expect encode_naming(records, [0, 2], 1).sources == [0]
+  expect encode_naming(records, [0, 2], 1, share_values: true).sources == [2]
+}
+
+// Counting sharing, the search ends at 244 bytes.
+test "sharing falls back on the named template that's found with it off" {
+  records = records_of_runs(6, "b15 c6 f32 | a6 c6 e32 | a6 d15 f32 | b15 d15 f32")
+  Encoded { bytes, sources } = encode_naming(records, [0], 1, share_values: true)
+  expect bytes.size == 233 and sources == [0]
+}
+
+// Record 0 has something in common with each of two families.
+test "a named template is dropped once later ones have made it needless" {
+  records = records_of_runs(2, "a30 d30" + " | a30 b30 | c30 d30".repeat(10))
+  expect encode_naming(records, [0, 1, 2], 2).sources == [0, 1]
+  expect encode_naming(records, [0, 1, 2], 3).sources == [1, 2]
+  expect encode_naming(records, [0], 3).sources.sorted() == [1, 2]
+}
+
+test "names stop at the limit, up to the format's last template" {
+  max_templates: u8 = each(1, 16, 255)
+  records = List.filled_by(600, i => record_of("{i}," + pad(i % 300, 's', 40)))
+  named = first_numbers(300).reversed()
+  expect encode_naming(records, named, max_templates).sources == named[..max_templates]
+}
+
+// With so few values, names overlap, and often only just pay for themselves.
+test "small batches of a few values keep every rule, whichever records are named" {
+  (field_count, share_values) = (each(3, 24), each(false, true))
+  for seed in 0..400 {
+    var rng = random.new(seed)
+    runs = ["a8", "a120", "b15", "b32", "c3", "c6"]
+    lines = List.filled_by(2 + rng.below(14), _ => {
+      List.filled_by(3, field => runs[field + rng.below(4)]).join(" ")
+    })
+
+    named = List.filled_by(1 + rng.below(8), _ => rng.below(lines.size))
+    records = records_of_runs(field_count, lines.join("|"))
+    _ = encode_naming(records, named, u8(1 + rng.below(5)), share_values)
+  }
+}
+
+test "batches of similar records keep every rule, whichever are named" (
+  seed: u32,
+  field_count: FieldCount,
+  last: RecordCount,
+  drawn: List<u8>,
+  max_templates: u8,
+  share_values: Bool,
+) {
+  records = similar_records(seed, field_count, last + 1)
+  named = drawn.map(number => Int(number) % records.size)
+  _ = encode_naming(records, named, max_templates, share_values)
 }
