@@ -91,8 +91,14 @@ fn add_named_templates(
 
     if plan.templates.size >= max_templates { break }
     if not tried.add(source) { continue }
+    table_count = tables.count()
     trial = plan.with_template(records, edit tables, source)
-    if trial.size < plan.size { plan = trial }
+    if trial.size < plan.size {
+      plan = trial
+    } else {
+      // Any number of names may not pay, so their tables can't be left to pile up.
+      tables.truncate(table_count)
+    }
   }
 
   plan

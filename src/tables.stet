@@ -1,8 +1,8 @@
 // Numbers offset tables. A table depends only on which fields a row stores, so rows that store the
 // same fields get the same id.
 //
-// A table is never forgotten, and each plan counts the users of them all. So number one that's only
-// being considered in a Tables of its own, and adopt it if a row takes it.
+// A table stays when no row uses it, and each plan counts the users of them all. So number one
+// that's only being considered in a Tables of its own, and adopt it if a row takes it.
 
 import ./records { Cell }
 
@@ -87,6 +87,18 @@ pub fn Tables.adopt(edit self, other: Tables, table: TableId) -> TableId {
   @field_sets = proof_only(if id < @field_sets.size { @field_sets } else { @field_sets + [fields] })
   proof packing_loses_nothing(@field_sets[id], fields, word_count(fields))
   u32(id)
+}
+
+// Forgets all but the first `count` tables, which keep their ids.
+pub fn Tables.truncate(edit self, count: Size) {
+  proved require count <= @field_sets.size
+  claim @field_sets == (old @field_sets)[..count]
+
+  while @ids.size > count {
+    newest = copy @ids.key_at(@ids.size - 1)
+    @ids.swap_remove(newest)
+    @field_sets = proof_only(@field_sets[..@ids.size])
+  }
 }
 
 simd fn append_differences(cells: [Cell], base: [Cell], edit bits: List<u8>) {
