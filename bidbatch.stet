@@ -98,6 +98,12 @@ pub fn Builder.encode(
       and layout.shared_value_count(result) == 0
   }
 
+  // The first number that isn't a record is refused, wherever it is, and no other is.
+  claim if not names_exist { fails :no_such_record(_) }
+  claim if fails :no_such_record(number) {
+    templates_from.first_where(record => record < 0 or record >= @record_count()) == number
+  }
+
   for record in templates_from {
     if not (0 <= record < @records.count) { fail :no_such_record(record) }
   }
