@@ -1,7 +1,7 @@
 // Encodes and reads the largest batch that the format allows, and checks that one more byte is
 // refused, as is a value of that size. It needs a little over 4 GiB of memory.
 
-import bidbatch { Batch, Builder }
+import bidbatch { Batch, BuildError, Builder }
 
 const field_count = 255
 const max_batch_size = (1 << 31) - 1
@@ -72,6 +72,26 @@ fn check_fits_by_sharing() {
   panic("the records fit with no templates")
 }
 
+// These records only fit if the one place goes to the large site, and not to the last two.
+fn check_names_at_the_limit() {
+  (large, small) = (List.filled(1 << 23, u8('l')), List.filled(100, u8('s')))
+  var builder = Builder.new(1)
+  for id in 0..258 {
+    builder.add([if id < 256 { large[..] } else { small[..] }])
+  }
+
+  bytes = builder.encode(1, templates_from: [255, 256])
+  if Batch.open(bytes).get(0, 0) != large[..] { panic("the named template's value is wrong") }
+
+  if refusal(builder, [256, 255]) != :too_large { panic("the first name didn't take the place") }
+  if refusal(builder, [256, 258]) != :no_such_record(258) { panic("the size hid a wrong number") }
+}
+
+fn refusal(builder: Builder, named: [Int]) -> BuildError? {
+  _ = builder.encode(1, templates_from: named) catch e { return e }
+  none
+}
+
 // Each value is in two fields of one record, so nearly all of the batch is shared values.
 fn check_batch_limit_with_sharing(excess: Size) {
   count = 127
@@ -104,5 +124,6 @@ fn main() {
   check_value_limit()
   check_batch_limit()
   check_fits_by_sharing()
+  check_names_at_the_limit()
   for excess in 0..=1 { check_batch_limit_with_sharing(excess) }
 }
