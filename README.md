@@ -28,12 +28,43 @@ Records and fields are numbered from 0. A value is any bytes, or `none` if it's 
 |-|-|
 | `Builder.new(field_count)` | Starts a batch whose records each have that many fields, up to 65,535. |
 | `builder.add(values)` | Copies in a record. It fails if the record has the wrong number of fields, or a value of 2 GiB or more, or if the builder already holds 2^31 different values of over 4 bytes. |
-| `builder.encode(max_templates: 16, share_values: false)` | Picks templates, up to 255 if you allow it, stores repeated values once if you ask, and returns the bytes. It fails if they'd take 2 GiB or more. |
+| `builder.encode(max_templates: 16, share_values: false, templates_from: [])` | Picks templates, up to 255 if you allow it, starting from any records that you name. It stores repeated values once if you ask, and returns the bytes. It fails if a named number isn't a record, or if the bytes would take 2 GiB or more. |
 | `Batch.open(bytes)` | Checks the header and borrows the bytes. It fails if they aren't one whole batch. |
 | `batch.get(record, field)` | Returns a slice of the bytes, or `none`. It fails if there's no such record or field, or it meets an impossible offset. |
 | `batch.record_count` | How many records there are. There are also `field_count`, `template_count`, `table_count` and `shared_value_count`. |
 
 There's no checksum, so damage in transit can give wrong values.
+
+## Naming records
+The search for templates looks at a sample, so it can miss small sites in a busy batch. If you know where they are, list their numbers in `templates_from`. This names each site's first request:
+
+```stet
+import ads/bidbatch { Builder }
+
+data Request { id: Text, site: Text, rules: Text }
+
+fn encode_requests(requests: [Request]) -> List<u8> {
+  var builder = Builder.new(3), sites = Set<Text>(), firsts = List<Int>()
+  for record, request in requests {
+    builder.add([request.id.bytes, request.site.bytes, request.rules.bytes])
+    if sites.add(request.site) { firsts.push(record) }
+  }
+
+  builder.encode(templates_from: firsts)
+}
+```
+
+- Names take the places that `max_templates` allows, in the order given. Once those are full, the rest of the list is passed over. The search goes on in any places that are left.
+- **A name only takes a place if its template makes the batch smaller,** counting sharing if it's on. A site with one request usually doesn't. Like any other template, a named one is dropped if later ones make it needless.
+- Any record may use a named template, and the encoder decides which do.
+- A repeated number counts once, where it first appears.
+- The first number that isn't a record fails with `no_such_record(number)`, wherever it is in the list, and even with a limit of 0.
+
+The list applies to that one call, with sharing on or off, and bidders need no upgrade for it.
+
+Put the sites that matter most first. A name keeps its place even from a better template, so a poor list can give a larger batch than an empty one, or one that's too large to encode.
+
+Each name that's tried takes about one pass over the records, whether or not it pays. With 100,000 records of two fields, that was 0.5 ms, or 1.7 ms with sharing on. So in a large batch, leave out the sites that have just one request.
 
 ## Sharing values
 A record has one template, so a device or a page that varies apart from its site is stored again and again. With `builder.encode(share_values: true)`, the batch keeps such a value once, and each record or template that would store it has a reference of 4 bytes. Values match when they're equal byte for byte, in any fields. The batch is never larger than with sharing off.
@@ -49,9 +80,9 @@ A value of s bytes that n places would store is shared if (n - 1) × s > 4 × n 
 ## How it works
 A record stores only the fields that differ from its template, and an offset table says which of its slots each is in. Lengths and absence are in the slots, so all records that override the same fields share one table. A read looks in the record's table, and then at most in its template's, and follows at most one reference. src/format.stet describes the bytes.
 
-The encoder proposes a template from a sample, works out the exact size of the whole batch with it, and keeps it only if that's smaller. At the end it tries the batch without each template: its records each take whichever other gives the smallest row, or all go to one other template, or to none. It drops the template if the batch is no larger, and goes on until none can be dropped. This is a greedy search, so it may not find the smallest layout, and may keep a template that some other split of its records would make needless.
+The encoder tries the named records as templates, and then ones that it proposes from a sample. For each, it works out the exact size of the whole batch with it, and keeps it only if that's smaller. At the end it tries the batch without each template: its records each take whichever other gives the smallest row, or all go to one other template, or to none. It drops the template if the batch is no larger, and goes on until none can be dropped. This is a greedy search, so it may not find the smallest layout, and may keep a template that some other split of its records would make needless.
 
-With sharing on, each trial's size counts the values that it would share, so a template has to beat sharing alone. Which records to move is then only estimated. The encoder also searches with sharing off. If that batch is smaller, it takes those templates instead, shares values among their rows, and drops the templates that no longer pay.
+With sharing on, each trial's size counts the values that it would share, so a template has to beat sharing alone. Which records to move is then only estimated. The encoder also searches with sharing off, from the same names. If that batch is smaller, it takes those templates instead, shares values among their rows, and drops the templates that no longer pay.
 
 A table takes a byte for each field, or two if there are over 255. So very wide records that each override different fields gain little.
 
@@ -79,7 +110,7 @@ Those times are the best of four runs. With sharing on, `encode` usually takes 3
 ## What's proved
 The claims are in proved.stet, bidbatch.stet, src/reader.stet and src/writer.stet. src/layout.stet says what a batch's bytes mean.
 
-Of every batch that `encode` returns, with sharing on or off:
+Of every batch that `encode` returns, with sharing on or off, and whichever records you name:
 - It opens, and `get` returns every field exactly as it was given to `add`, whether absent, empty or anything else.
 - A record stores exactly the fields that differ from its template, and records that override the same fields have the same offset table.
 - It has no more templates than you allow. With n of them, it's at least n bytes smaller than the same records encoded with none and with sharing off.
@@ -87,7 +118,7 @@ Of every batch that `encode` returns, with sharing on or off:
 
 With sharing on:
 - No value of 32 bytes or more is stored twice. Wherever records or templates have equal ones, they're the same bytes of the batch.
-- The batch is never larger than with sharing off and the same limit, and is never refused if that one isn't.
+- The batch is never larger than with sharing off and the same limit and names, and is never refused if that one isn't.
 - If it has templates, it's smaller than with sharing on and none allowed.
 
 Of reading, whatever the bytes:
@@ -97,7 +128,8 @@ Of reading, whatever the bytes:
 Of building:
 - `add` refuses just the records that the table above lists, and then leaves the builder as it was.
 - The writer makes exactly as many bytes as were worked out when the templates were chosen.
-- `encode` never loops forever, and never refuses records that would take under 2 GiB with no templates, counting sharing if it's on. They then take no more than if each was stored whole with a table of its own.
+- `encode` fails with `no_such_record` exactly when a named number isn't a record, and gives the first such number.
+- `encode` never loops forever. If every name is a record, it never refuses records that would take under 2 GiB with no templates, counting sharing if it's on. They then take no more than if each was stored whole with a table of its own.
 
 The proofs about `add` and `encode` cover the calls that don't panic. Writing the bytes is proved never to panic, but adding records and choosing templates and shared values keep checks on their indexes, sums and sizes at run time. Nothing covers running out of memory.
 
@@ -106,7 +138,9 @@ The proofs about `add` and `encode` cover the calls that don't panic. Writing th
 - That each template pays for itself. A plain model works out the batch's size without it, in the ways that "How it works" lists. With sharing on, it tries just the first of those.
 - That values of under 32 bytes are shared just as "Sharing values" says, and that none is shared from only one place.
 - That the search finds templates at all, and good ones. An encoder that never added one would pass the proofs.
+- That names take the places in order and ahead of the search, that a repeat counts once, and that one which doesn't pay takes no place. An encoder that only checked the list's numbers would pass the proofs.
+- That each name takes about one pass, and that memory doesn't pile up with names that don't pay. test/many_names.stet names every record of a batch.
 - That encoding's time grows no faster than the number of templates, and that its memory stays within a few times the records' size. test/scaling.stet checks batches of many shapes, and on four that sharing takes under 20 times as long.
 - That records which only fit in 2 GiB with templates get encoded. That depends on the search finding them.
 - That there are no unused tables, templates, shared values or bytes, that templates share tables too, and that each template is one of the records. A second, plain reader checks these.
-- The default limit of 16 templates, that the same records give the same bytes, and which error a refusal gives.
+- The default limit of 16 templates, that the same records and options give the same bytes, and which error the other refusals give.
