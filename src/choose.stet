@@ -87,6 +87,7 @@ fn add_named_templates(
 
   var plan = start, tried = Set<Int>()
   for source in named {
+    // The templates so far have each saved at least a byte.
     invariant plan.size + plan.templates.size <= old start.size + old start.templates.size
 
     if plan.templates.size >= max_templates { break }
