@@ -110,6 +110,8 @@ Those times are the best of four runs. With sharing on, `encode` usually takes 3
 ## What's proved
 The claims are in proved.stet, bidbatch.stet, src/reader.stet and src/writer.stet. src/layout.stet says what a batch's bytes mean.
 
+The proofs about `add` and `encode` only cover calls that don't panic. Writing the bytes is proved never to panic. Adding records and choosing templates and shared values aren't: their indexes, sums and sizes are checked at run time. Nothing covers running out of memory.
+
 Of every batch that `encode` returns, with sharing on or off, and whichever records you name:
 - It opens, and `get` returns every field exactly as it was given to `add`, whether absent, empty or anything else.
 - A record stores exactly the fields that differ from its template, and records that override the same fields have the same offset table.
@@ -123,24 +125,24 @@ With sharing on:
 
 Of reading, whatever the bytes:
 - `open` and `get` finish, and never panic or allocate.
-- They succeed exactly when the parts that they need exist and are sound, and `get` returns what the format says. That's the record's own value or its template's own, so a template can't refer to another. What a reference points to is returned as it is, so a shared value can't either.
+- They fail just when the header is wrong, there's no such record or field, or an offset that they need is impossible. Other damage isn't noticed.
+- `get` returns the record's own value or its template's, and follows at most one reference. So a template can't refer to another template, nor a shared value to another value.
 
 Of building:
 - `add` refuses just the records that the table above lists, and then leaves the builder as it was.
 - The writer makes exactly as many bytes as were worked out when the templates were chosen.
 - `encode` fails with `no_such_record` exactly when a named number isn't a record, and gives the first such number.
-- `encode` never loops forever. If every name is a record, it never refuses records that would take under 2 GiB with no templates, counting sharing if it's on. They then take no more than if each was stored whole with a table of its own.
-
-The proofs about `add` and `encode` cover the calls that don't panic. Writing the bytes is proved never to panic, but adding records and choosing templates and shared values keep checks on their indexes, sums and sizes at run time. Nothing covers running out of memory.
+- `encode` never loops forever. If every name is a record, it never refuses records that would take under 2 GiB with no templates, counting sharing if it's on.
+- A batch is never larger than if each record was stored whole, with a table of its own.
 
 ## What's only tested
 - That a read takes a fixed number of steps. Three tests would run out of steps if it walked over the records, the fields or the shared values. Another checks that the reader's source has no loop, and makes only calls from a short list.
 - That each template pays for itself. A plain model works out the batch's size without it, in the ways that "How it works" lists. With sharing on, it tries just the first of those.
 - That values of under 32 bytes are shared just as "Sharing values" says, and that none is shared from only one place.
 - That the search finds templates at all, and good ones. An encoder that never added one would pass the proofs.
-- That names take the places in order and ahead of the search, that a repeat counts once, and that one which doesn't pay takes no place. An encoder that only checked the list's numbers would pass the proofs.
+- That names take the places in order and ahead of the search, that a repeat counts once, and that one which doesn't pay takes no place. An encoder that only checked the list's numbers would pass the proofs. A name that could pay doesn't always get a place (see REVIEWS.md).
 - That each name takes about one pass, and that memory doesn't pile up with names that don't pay. test/many_names.stet names every record of a batch.
 - That encoding's time grows no faster than the number of templates, and that its memory stays within a few times the records' size. test/scaling.stet checks batches of many shapes, and on four that sharing takes under 20 times as long.
 - That records which only fit in 2 GiB with templates get encoded. That depends on the search finding them.
-- That there are no unused tables, templates, shared values or bytes, that templates share tables too, and that each template is one of the records. A second, plain reader checks these.
+- That there are no unused tables, templates, shared values or bytes, that templates share tables too, and that each template is one of the records. A second, plain reader checks these. With sharing on, a template that no record uses can stay, in the rare case that it still makes the batch smaller.
 - The default limit of 16 templates, that the same records and options give the same bytes, and which error the other refusals give.
