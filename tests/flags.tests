@@ -65,3 +65,42 @@ test "both hold in 18 of 20 batches with random flags and in a random order" {
   sizes = List.filled_by(20, _ => encoded_size(records_of(100, scrambled(requests, edit rng))))
   expect sizes.count(size => size <= limit) >= 18
 }
+
+// Returns some sites' requests, and how many of those sites have any without flags. A site has
+// flags in all its requests, in most, or in none.
+fn draw_sites(edit rng: random.Rng) -> (List<Request>, u8) {
+  (busy, others) = (rng.below(9), 1 + rng.below(4))
+  (site_size, flag_count) = (40 + rng.below(40), 16 + rng.below(12))
+  var requests = List<Request>()
+  for site in 0..busy + others {
+    plain_chance = if site < busy { 0.0 } else { [0.1, 0.25, 1.0][rng.below(3)] }
+    for _ in 0..300 {
+      requests.push(Request {
+        id: requests.size,
+        site: pad(site, 's', site_size),
+        flag_count: if rng.chance(plain_chance) { 0 } else { flag_count },
+        bits: 0,
+      })
+    }
+  }
+
+  (scrambled(requests, edit rng), u8(others))
+}
+
+test "the search comes within 5% of naming a request without flags from each site" {
+  var rng = random.new(each(0..30))
+  (requests, site_count) = draw_sites(edit rng)
+  var sites = Set<Text>(), named = List<Int>()
+  for record, request in requests {
+    if request.flag_count == 0 and sites.add(request.site) { named.push(record) }
+  }
+
+  field_count = [100, 200, 300][rng.below(3)]
+  builder = builder_of(field_count, records_of(field_count, requests))
+  for max_templates in [site_count, 16] {
+    for share_values in [false, true] {
+      known = builder.encode(max_templates, share_values, named).size
+      expect builder.encode(max_templates, share_values).size * 100 <= known * 105
+    }
+  }
+}
