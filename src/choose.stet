@@ -131,7 +131,7 @@ pub fn add_templates(
     decreases (plan.size, max_misses - misses)
 
     misses += 1
-    source = candidates.propose(records, plan, rejected, edit rng) else continue
+    source = candidates.propose(records, tables, plan, rejected, edit rng) else continue
     trial = plan.with_template(records, edit tables, source)
     if trial.size < plan.size {
       plan = trial

@@ -5,7 +5,9 @@ part plan_sharing
 import ./format
 import ./layout
 import ./records { Cell, Records }
-import ./rows { count_row, least_row_size, row_size, size_of, stored_cells, stored_size, uses_in }
+import ./rows {
+  count_row, least_row_size, row_size, row_size_under, size_of, stored_cells, stored_size, uses_in,
+}
 import ./sharing { Sharing }
 import ./tables { FieldSet, TableId, Tables, are_distinct, differences }
 import ./uses as counting { are_counted, marked_uses, total_size, total_uses }
@@ -268,11 +270,8 @@ fn Plan.possible_moves(
     has_own_table = @table_users[placement.row.table] == 1
     cells = records.cells_of(record)
     limit = placement.row.size + Int(has_own_table) * table_size
-    if @sharing.is_on and least_row_size(cells, base, @sharing) >= limit { continue }
-    size = row_size(cells, base, @sharing)
-    if size < limit {
-      moves.push((record, Row { size, table: tables.id_for(cells, base) }))
-    }
+    size = row_size_under(limit, cells, base, @sharing) else continue
+    moves.push((record, Row { size, table: tables.id_for(cells, base) }))
   }
 
   moves

@@ -59,6 +59,15 @@ pub inline fn row_size(cells: [Cell], base: [Cell], sharing: Sharing) -> Size {
   }
 }
 
+// The same, if it's under the limit. With sharing on, most rows that aren't need no lookups.
+pub inline fn row_size_under(limit: Int, cells: [Cell], base: [Cell], sharing: Sharing) -> Size? {
+  claim if result is some(size) { size == stored_size(cells, base, sharing) and size < limit }
+
+  if sharing.is_on and least_row_size(cells, base, sharing) >= limit { return none }
+  size = row_size(cells, base, sharing)
+  if size < limit { size } else { none }
+}
+
 // With nothing to look up, this is several times as fast.
 simd fn unshared_row_size(cells: [Cell], base: [Cell]) -> Size {
   require cells.size == base.size, cells.size <= u16.max_value()
