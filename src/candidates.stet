@@ -11,6 +11,11 @@ import ./tables { TableId, Tables }
 // This is enough to take every record of a batch of up to 16.
 const min_sample_size = 32
 
+// A stand-in is looked for in a sample this many times as large, and only if tables have cut the
+// favorite's saving by the margin. It has to beat the favorite by that too.
+const stand_in_scale = 8
+const stand_in_margin = 1.125
+
 // A record in a sample, with what a new template has to beat.
 type Sampled {
   record: Size,
@@ -33,12 +38,17 @@ pub fn propose(
 ) -> Size? {
   claim if result is some(record) { record < plan.placements.size }
 
-  var sample = draw_sample(records, plan, edit rng)
+  var sample = draw_sample(records, plan, 1, edit rng)
   for source in rejected { discount(records, tables, plan, edit sample, source) }
   candidates = sample.filter_map(member => as_candidate(records, plan, sample, member))
   favorite = try candidates.max_by(candidate => candidate.saving)
   var best = favorite.record
   var best_saving = net_saving(records, tables, plan, sample, best)
+  to_beat = best_saving * stand_in_margin
+  if favorite.saving > to_beat and stand_in(records, plan, best) is some(record) {
+    saving = net_saving(records, tables, plan, sample, record)
+    if saving > to_beat { (best, best_saving) = (record, saving) }
+  }
 
   // Counting tables is slow, so it's only done for those that could be twice as good.
   for candidate in candidates {
@@ -128,6 +138,17 @@ fn costs_with(
   moves.map(move => (move.member, move.size + shares[move.group]))
 }
 
+// Where flags vary, records share a table only if their template differs from them in every flag,
+// as one with none does. Such records may be too rare to be in the sample. But they all differ from
+// the source in the same fields, so this returns one from the largest group that would gain by it.
+fn stand_in(records: Records, plan: Plan, source: Size) -> Size? {
+  claim if result is some(record) { record < plan.placements.size }
+
+  var rng = random.new(source)
+  sample = draw_sample(records, plan, stand_in_scale, edit rng)
+  gainers(records, plan, sample, source).groups.max_by(group => group.count)?.first
+}
+
 // The members of a sample that could gain from a new template. `considered` has each group's table.
 type Gainers { moves: List<Move>, groups: List<Group>, considered: Tables }
 
@@ -156,13 +177,13 @@ fn gainers(records: Records, plan: Plan, sample: [Sampled], source: Size) -> Gai
 // Every pair in the sample is compared, so a square root keeps that to about the work of one trial.
 // Half is drawn by size, to find a few large records that are alike. The rest is drawn evenly, so
 // that one huge record can't crowd out the others.
-fn draw_sample(records: Records, plan: Plan, edit rng: random.Rng) -> List<Sampled> {
+fn draw_sample(records: Records, plan: Plan, scale: Size, edit rng: random.Rng) -> List<Sampled> {
   claim every member in result { member.record < plan.placements.size }
 
   total_size = plan.placements.sum(placement => Int(placement.row.size))
   if total_size == 0 { return [] }
 
-  half = F64(max(min_sample_size, plan.placements.size.isqrt())) / 2.0
+  half = F64(scale * max(min_sample_size, plan.placements.size.isqrt())) / 2.0
   chance_per_record = half / F64(plan.placements.size)
   chance_per_byte = half / F64(total_size)
   table_size = format.table_size(records.field_count)

@@ -66,9 +66,18 @@ test "both hold in 18 of 20 batches with random flags and in a random order" {
   expect sizes.count(size => size <= limit) >= 18
 }
 
-// Returns some sites' requests, and how many of those sites have any without flags. A site has
-// flags in all its requests, in most, or in none.
-fn draw_sites(edit rng: random.Rng) -> (List<Request>, u8) {
+// About a third of the search's samples have none of these.
+test "the only place goes to a request without flags, even if just one in 25 is" {
+  var rng = random.new(each(0..10))
+  requests = List.filled_by(1000, id => {
+    Request { id, site: "s".repeat(60), flag_count: 20 * Int(id >= 40), bits: 0 }
+  })
+
+  expect encoded_size(records_of(100, scrambled(requests, edit rng)), 1) <= 57_859
+}
+
+// Each site has flags in all its requests, in most, or in none.
+fn draw_sites(edit rng: random.Rng) -> List<Request> {
   (busy, others) = (rng.below(9), 1 + rng.below(4))
   (site_size, flag_count) = (40 + rng.below(40), 16 + rng.below(12))
   var requests = List<Request>()
@@ -84,23 +93,27 @@ fn draw_sites(edit rng: random.Rng) -> (List<Request>, u8) {
     }
   }
 
-  (scrambled(requests, edit rng), u8(others))
+  scrambled(requests, edit rng)
 }
 
-test "the search comes within 5% of naming a request without flags from each site" {
-  var rng = random.new(each(0..30))
-  (requests, site_count) = draw_sites(edit rng)
-  var sites = Set<Text>(), named = List<Int>()
-  for record, request in requests {
-    if request.flag_count == 0 and sites.add(request.site) { named.push(record) }
+// A sample can miss a site in any one batch, so this compares their total.
+test "over 30 mixes of sites, the search comes within 3% of naming a plain request from each" {
+  set_time_limit(120s)
+  (has_spare_places, share_values) = (each(false, true), each(false, true))
+  var searched = 0, known = 0
+  for seed in 0..30 {
+    var rng = random.new(seed), sites = Set<Text>(), named = List<Int>()
+    requests = draw_sites(edit rng)
+    for record, request in requests {
+      if request.flag_count == 0 and sites.add(request.site) { named.push(record) }
+    }
+
+    field_count = [100, 200, 300][rng.below(3)]
+    builder = builder_of(field_count, records_of(field_count, requests))
+    max_templates = if has_spare_places { u8(16) } else { u8(named.size) }
+    known += builder.encode(max_templates, share_values, named).size
+    searched += builder.encode(max_templates, share_values).size
   }
 
-  field_count = [100, 200, 300][rng.below(3)]
-  builder = builder_of(field_count, records_of(field_count, requests))
-  for max_templates in [site_count, 16] {
-    for share_values in [false, true] {
-      known = builder.encode(max_templates, share_values, named).size
-      expect builder.encode(max_templates, share_values).size * 100 <= known * 105
-    }
-  }
+  expect searched * 100 <= known * 103
 }
