@@ -174,6 +174,30 @@ test "a named template is dropped once later ones have made it needless" {
   expect encode_naming(records, [0], 3).sources.sorted() == [1, 2]
 }
 
+// Records 1 and 2 make record 0 needless, and 3 is from a third site. `extra` are from a fourth.
+fn three_sites(extra: Size = 0) -> List<Record> {
+  sites = " | a30 b30 | c30 d30 | e30 f30".repeat(10)
+  records_of_runs(2, "a30 d30" + sites + " | g30 h30".repeat(extra))
+}
+
+test "a dropped name's place goes to a name that was passed over" {
+  (share_values, size) = each((false, 579), (true, 565))
+  Encoded { bytes, sources } = encode_naming(three_sites(), [0, 1, 2, 3], 3, share_values)
+  expect bytes.size == size and sources == [1, 2, 3]
+}
+
+test "a dropped name's place goes to the search if no name is waiting" {
+  (share_values, size) = each((false, 579), (true, 565))
+  Encoded { bytes, sources } = encode_naming(three_sites(), [0, 1, 2], 3, share_values)
+  expect bytes.size == size and sources == [1, 2, 3]
+}
+
+test "a dropped name's place goes to the first name that pays, and not to the best" {
+  (extra, size, last) = each((3, 1229, 31), (1, 651, 3))
+  Encoded { bytes, sources } = encode_naming(three_sites(extra), [0, 1, 2, 31, 3], 3)
+  expect bytes.size == size and sources == [1, 2, last]
+}
+
 test "names stop at the limit, up to the format's last template" {
   max_templates: u8 = each(1, 16, 255)
   records = List.filled_by(600, i => record_of("{i}," + pad(i % 300, 's', 40)))
