@@ -198,6 +198,43 @@ test "a dropped name's place goes to the first name that pays, and not to the be
   expect bytes.size == size and sources == [1, 2, last]
 }
 
+// Records 0 to 7 are from eight sites, whose templates always pay. Record 8 + n is a bridge, with
+// one value each from sites 2n and 2n + 1. Records 12 and 13 are like no others.
+fn bridged_sites() -> List<Record> {
+  value_sites = List.filled_by(8, site => [site; 6])
+    + List.filled_by(4, n => [2 * n, 2 * n + 1, 8 + n, 8 + n, 8 + n, 8 + n])
+    + List.filled_by(2, n => [12 + n; 6])
+    + List.filled_by(72, i => [i % 8; 6])
+  value_sites.map(sites => {
+    List.filled_by(6, field => some(pad(10 * sites[field] + field, 'v', 30).into_bytes()))
+  })
+}
+
+// A bridge is worth a place until both its sites have one.
+fn is_useful(record: Int, places: [Int]) -> Bool {
+  record < 8 or (record < 12 and not (places.has(2 * record - 16) and places.has(2 * record - 15)))
+}
+
+test "names get the places in order, however many are dropped, and none is left empty" {
+  share_values = each(false, true)
+  records = bridged_sites()
+  for seed in 0..150 {
+    var rng = random.new(seed), places = List<Int>()
+    max_templates = 1 + rng.below(8)
+    named = List.filled_by(rng.below(30), _ => rng.below(14))
+    for name in Set.of(named) {
+      if places.size < max_templates and is_useful(name, places) { places.push(name) }
+      places = places.filter(record => is_useful(record, places))
+    }
+
+    // The search may go on to make a bridge needless.
+    sources = encode_naming(records, named, u8(max_templates), share_values).sources
+    expect sources.size == max_templates
+    kept = places.filter(record => is_useful(record, sources))
+    expect sources[..kept.size] == kept
+  }
+}
+
 test "names stop at the limit, up to the format's last template" {
   max_templates: u8 = each(1, 16, 255)
   records = List.filled_by(600, i => record_of("{i}," + pad(i % 300, 's', 40)))
