@@ -1,8 +1,7 @@
 # Notes
 
 ## Open questions
-- Should a named record become a template even if that doesn't make the batch smaller? The ticket gives named records first call on the places, but SPEC.md and rule 4 only allow a template that pays. Here the rule wins: such a name is passed over with no error, and its place goes to the next name, or to the search.
-- Should a named template stay once later ones have made it needless? Here it's dropped at the end like any other, since keeping it would save nothing and usually cost space. Its place isn't filled again.
+None.
 
 ## Rules that must always hold
 1. Every field reads exactly as I supplied it, shared or not, and whichever records I name. An absent field stays absent even if its template has a value, and an empty value isn't an absent one.
@@ -19,8 +18,8 @@
 ## Other rules
 - A template that only breaks even is dropped, just as it wouldn't be added.
 - Templates aren't added as a group, even if they'd pay as one. The search needn't find every template that later becomes needless.
-- If the search that counts sharing ends larger than the batch with sharing off, that batch's templates are used instead. Each of those paid by itself without sharing, and any that's found not to pay with it is dropped.
-- A named record is tried once, where it first appears in the list. If it doesn't pay there, repeating it doesn't get it another try, though the search may still pick it.
+- If the search that counts sharing ends larger than the batch with sharing off, that batch's templates are used instead. Each of those paid by itself without sharing, and any that's found not to pay with it is dropped. If that one was named, its place goes to the names that were still waiting with sharing off, and then to the search.
+- A named record is tried once, where it first appears in the list. It gets no second turn if it's repeated, or if a place comes free, though the search may still pick it.
 - A named number that isn't a record, such as a negative one, is reported even if the batch is also too large.
 - The same records, with the same options, always encode to the same bytes.
 - Encoding leaves the builder as it was, so more records can be added and the whole batch encoded again.

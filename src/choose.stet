@@ -31,11 +31,22 @@ pub fn best_plan(records: Records, max_templates: u8, share_values: Bool, named:
   // The search is greedy, so counting sharing can lead it to a larger batch. Sharing among the
   // templates that were found without it can't.
   start = unshared.plan.with_sharing(records, unshared.tables)
-  drop_needless_templates(records, edit unshared.tables, start)
+  drop_and_refill(records, edit unshared.tables, start, max_templates, edit unshared.names)
 }
 
-// A plan, and what numbered its tables.
-pub data Found { plan: Plan, tables: Tables }
+// A plan, what numbered its tables, and how far it got through the names.
+pub data Found { plan: Plan, tables: Tables, names: Names }
+
+// The named records in order, without repeats, and how many of them have had their turn.
+pub data Names { sources: Set<Int>, tried: Size = 0 }
+
+spec fn Names.are_in(self, records: Records) -> Bool {
+  every source in @sources { 0 <= source < records.count }
+}
+
+fn Names.count_in(self, plan: Plan) -> Size {
+  plan.templates.count(template => @sources.has(template.source))
+}
 
 // Returns the plan with no templates.
 pub fn plain(records: Records, share_values: Bool) -> Found {
@@ -45,39 +56,91 @@ pub fn plain(records: Records, share_values: Bool) -> Found {
   var tables = Tables.new(records.field_count)
   var plan = Plan.plain(records, edit tables)
   if share_values { plan = plan.with_sharing(records, tables) }
-  Found { plan, tables }
+  Found { plan, tables, names: Names { sources: Set() } }
 }
 
-// The named records have first call on the places, and sampling fills any that are left.
 pub fn search(records: Records, max_templates: u8, share_values: Bool, named: [Int]) -> Found {
   spec size_with_none = plain(records, share_values).plan.size
 
   proved require records.has_all(named)
   claim result.plan.is_from(records, result.tables) and result.plan.sharing.is_on == share_values
-  claim result.plan.templates.size <= max_templates
+  claim result.plan.templates.size <= max_templates and result.names.are_in(records)
   claim result.plan.size <= size_with_none - result.plan.templates.size
   claim if max_templates == 0 { result.plan.size == size_with_none }
 
   start = plain(records, share_values)
-  var tables = take start.tables
-  var plan = add_named_templates(records, edit tables, take start.plan, max_templates, named)
-  plan = add_templates(records, edit tables, plan, max_templates)
-  plan = drop_needless_templates(records, edit tables, plan)
-  Found { plan, tables }
+  var tables = take start.tables, names = Names { sources: Set.of(named) }
+  var plan = fill_places(records, edit tables, take start.plan, max_templates, edit names)
+  plan = drop_and_refill(records, edit tables, plan, max_templates, edit names)
+  Found { plan, tables, names }
 }
 
-// Tries each named record once, in order, until the places are full. Like any other template, one
+// Drops the needless templates. If any were named, it fills the places again, which can make more
+// needless. Doing that for the search's own would save little, for up to several times the time.
+fn drop_and_refill(
+  records: Records,
+  edit tables: Tables,
+  take start: Plan,
+  max_templates: u8,
+  edit names: Names,
+) -> Plan {
+  proved require start.is_from(records, tables), names.are_in(records)
+  proved require start.templates.size <= max_templates
+  claim result.is_from(records, tables) and result.sharing.is_on == old start.sharing.is_on
+  claim improves_on(result, old start, max_templates) and names.are_in(records)
+
+  var plan = start
+  loop {
+    invariant improves_on(plan, old start, max_templates)
+    decreases plan.size
+
+    named_count = names.count_in(plan)
+    plan = drop_needless_templates(records, edit tables, plan)
+    if names.count_in(plan) == named_count { return plan }
+    size = plan.size
+    plan = fill_places(records, edit tables, plan, max_templates, edit names)
+    if plan.size == size { return plan }
+  }
+}
+
+// The plan is no larger than it was, and has saved at least a byte for each template that it
+// gained.
+spec fn improves_on(plan: Plan, start: Plan, max_templates: Int) -> Bool {
+  plan.templates.size <= max_templates
+    and plan.size <= start.size - max(plan.templates.size - start.templates.size, 0)
+    and (max_templates > 0 or plan.size == start.size)
+}
+
+// The names that are waiting have first call on the free places, and sampling fills any that are
+// left.
+fn fill_places(
+  records: Records,
+  edit tables: Tables,
+  take start: Plan,
+  max_templates: u8,
+  edit names: Names,
+) -> Plan {
+  proved require start.is_from(records, tables), names.are_in(records)
+  proved require start.templates.size <= max_templates
+  claim result.is_from(records, tables) and result.sharing.is_on == old start.sharing.is_on
+  claim improves_on(result, old start, max_templates) and names.are_in(records)
+
+  plan = add_named_templates(records, edit tables, start, max_templates, edit names)
+  add_templates(records, edit tables, plan, max_templates)
+}
+
+// Tries each waiting name once, in order, until the places are full. Like any other template, one
 // takes a place only if the whole batch gets smaller.
 fn add_named_templates(
   records: Records,
   edit tables: Tables,
   take start: Plan,
   max_templates: u8,
-  named: [Int],
+  edit names: Names,
 ) -> Plan {
   spec added = result.templates.size - old start.templates.size
 
-  proved require start.is_from(records, tables), records.has_all(named)
+  proved require start.is_from(records, tables), names.are_in(records)
   claim result.is_from(records, tables) and result.sharing.is_on == old start.sharing.is_on
 
   // Each template saves at least a byte.
@@ -85,13 +148,13 @@ fn add_named_templates(
   claim added == 0 or result.templates.size <= max_templates
   claim if added == 0 { result.size == old start.size }
 
-  var plan = start, tried = Set<Int>()
-  for source in named {
+  var plan = start
+  while plan.templates.size < max_templates and names.tried < names.sources.size {
     // The templates so far have each saved at least a byte.
     invariant plan.size + plan.templates.size <= old start.size + old start.templates.size
 
-    if plan.templates.size >= max_templates { break }
-    if not tried.add(source) { continue }
+    source = names.sources.key_at(names.tried)
+    names.tried += 1
     table_count = tables.count()
     trial = plan.with_template(records, edit tables, source)
     if trial.size < plan.size {

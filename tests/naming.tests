@@ -175,9 +175,9 @@ test "a named template is dropped once later ones have made it needless" {
 }
 
 // Records 1 and 2 make record 0 needless, and 3 is from a third site. `extra` are from a fourth.
-fn three_sites(extra: Size = 0) -> List<Record> {
+fn three_sites(extra: Size = 0, field_count: Size = 2) -> List<Record> {
   sites = " | a30 b30 | c30 d30 | e30 f30".repeat(10)
-  records_of_runs(2, "a30 d30" + sites + " | g30 h30".repeat(extra))
+  records_of_runs(field_count, "a30 d30" + sites + " | g30 h30".repeat(extra))
 }
 
 test "a dropped name's place goes to a name that was passed over" {
@@ -196,6 +196,23 @@ test "a dropped name's place goes to the first name that pays, and not to the be
   (extra, size, last) = each((3, 1229, 31), (1, 651, 3))
   Encoded { bytes, sources } = encode_naming(three_sites(extra), [0, 1, 2, 31, 3], 3)
   expect bytes.size == size and sources == [1, 2, last]
+}
+
+// Record 31's site only pays once others have paid for its tables, as they have by the drop.
+test "a dropped name's place doesn't go to a name that has been tried" {
+  records = three_sites(2, field_count: 100)
+  expect encode_naming(records, [0, 1, 2, 31, 3], 3).sources == [1, 2, 31]
+  expect encode_naming(records, [31, 0, 1, 2, 31, 3], 3).sources == [1, 2, 3]
+}
+
+// Counting sharing, the search ends at 362 bytes, so it falls back on the templates found without.
+test "a name that's dropped after sharing falls back leaves its place to the next" {
+  records =
+    records_of_runs(3, "a4 c6 e8 | b15 c6 f120 | c6 e8 e8 | a4 c6 f120 | b15 d32 c6 | a4 e8 e8")
+  off = encode_naming(records, [0, 1, 2], 2)
+  expect off.bytes.size == 353 and off.sources == [0, 1]
+  on = encode_naming(records, [0, 1, 2], 2, share_values: true)
+  expect on.bytes.size == 348 and on.sources == [1, 2]
 }
 
 // Records 0 to 7 are from eight sites, whose templates always pay. Record 8 + n is a bridge, with
