@@ -44,6 +44,8 @@ spec fn Names.are_in(self, records: Records) -> Bool {
   every source in @sources { 0 <= source < records.count }
 }
 
+fn Names.are_waiting(self) -> Bool { @tried < @sources.size }
+
 fn Names.count_in(self, plan: Plan) -> Size {
   plan.templates.count(template => @sources.has(template.source))
 }
@@ -138,34 +140,50 @@ fn add_named_templates(
   max_templates: u8,
   edit names: Names,
 ) -> Plan {
-  spec added = result.templates.size - old start.templates.size
-
   proved require start.is_from(records, tables), names.are_in(records)
+  proved require start.templates.size <= max_templates
   claim result.is_from(records, tables) and result.sharing.is_on == old start.sharing.is_on
-
-  // Each template saves at least a byte.
-  claim added >= 0 and result.size <= old start.size - added
-  claim added == 0 or result.templates.size <= max_templates
-  claim if added == 0 { result.size == old start.size }
+  claim improves_on(result, old start, max_templates) and names.are_in(records)
 
   var plan = start
-  while plan.templates.size < max_templates and names.tried < names.sources.size {
-    // The templates so far have each saved at least a byte.
-    invariant plan.size + plan.templates.size <= old start.size + old start.templates.size
+  while plan.templates.size < max_templates and names.are_waiting() {
+    invariant improves_on(plan, old start, max_templates)
+    decreases names.sources.size - names.tried
 
     source = names.sources.key_at(names.tried)
     names.tried += 1
     table_count = tables.count()
     trial = plan.with_template(records, edit tables, source)
-    if trial.size < plan.size {
-      plan = trial
-    } else {
+    if trial.size >= plan.size {
       // Any number of names may not pay, so their tables can't be left to pile up.
       tables.truncate(table_count)
+    } else if trial.templates.size == max_templates and names.are_waiting() {
+      // Any number may each make one template needless, too. Trying just the likeliest first keeps
+      // each of those from costing a look at them all.
+      displaced = most_displaced(plan, trial) else return trial
+      plan = try_dropping(records, edit tables, trial, displaced) else trial
+    } else {
+      plan = trial
     }
   }
 
   plan
+}
+
+// Returns the template that lost most records to a new one, for each that it kept. Of
+// several, it's the newest.
+fn most_displaced(before: Plan, after: Plan) -> u8? {
+  claim if result is some(template) { 1 <= template <= before.templates.size }
+
+  var kept = List.filled(before.templates.size + 1, 0), lost = List.filled(kept.size, 0)
+  for record, placement in before.placements {
+    edit counts = if after.placements[record].template == placement.template { kept } else { lost }
+    counts[placement.template] += 1
+  }
+
+  List
+    .filled_by(before.templates.size, index => u8(index + 1))
+    .max_by(template => (F64(lost[template]) / F64(kept[template] + 1), template))
 }
 
 // Adds templates one at a time, and keeps each only if the whole batch gets smaller.

@@ -13,6 +13,10 @@ const max_templates = 255
 // many times the builder's memory, which is 8 bytes a field.
 const allowance = 4
 
+// A chain of names may multiply the time by this. It's usually 2, and the rest is for a busy
+// machine.
+const chain_allowance = 12
+
 // Each pair of records has the same fields absent, and so shares a table. Most trials then give
 // many records new tables, and turn out not to pay.
 fn paired_records() -> Builder {
@@ -50,8 +54,45 @@ fn is_cheap(builder: Builder, share_values: Bool) -> Bool {
   true
 }
 
+// 253 sites of two records take all but two places. Each of the next 150 records has one value of
+// the last 700, which is a byte longer each time. So each makes the one before it needless.
+fn chained_records() -> Builder {
+  var builder = Builder.new(151)
+  values = List.filled_by(150, field => "x".repeat(field))
+  for id in 0..506 + 150 + 700 {
+    site = (id / 2).zero_pad(200)
+    var record: List<[u8]?> = List.filled(151, none)
+    if id < 506 { record[150] = site.bytes }
+    for field, value in values {
+      if id == 506 + field or id >= 506 + 150 { record[field] = value.bytes }
+    }
+
+    builder.add(record)
+  }
+
+  builder
+}
+
+// A name that frees a place mustn't cost a look at every template.
+fn chain_is_cheap() -> Bool {
+  builder = chained_records()
+  named = List.filled_by(506 + 150, record => record)
+  start = Clock.monotonic()
+  _ = builder.encode(max_templates, false, named[..506])
+  limits = tasks.Limits { cpu: :total((Clock.monotonic() - start) * chain_allowance) }
+  _ = tasks.isolated(
+    limits,
+    () => builder.encode(max_templates, false, named),
+  ) catch tasks.StopReport(stop) {
+    Console.print("with names that each make the last needless: {stop}")
+    return false
+  }
+
+  true
+}
+
 fn main() -> u8 {
   builder = paired_records()
   failures = [false, true].count(share_values => not is_cheap(builder, share_values))
-  if failures == 0 { 0 } else { 1 }
+  if failures == 0 and chain_is_cheap() { 0 } else { 1 }
 }
