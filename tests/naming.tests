@@ -142,6 +142,21 @@ test "a name that only breaks even takes no place" {
   expect encode_naming(records, [0, 2], 1).sources == [if saving > 0 { 0 } else { 2 }]
 }
 
+// 90 other records have the site's device. Each shares a table with one that hasn't, so it would
+// need a new table if it moved, and wouldn't save its old one.
+test "a name gets its template although other records would lose by it" {
+  records = List.filled_by(190, i => {
+    site: Text = if i < 10 { "a".repeat(200) } else { "-" }
+    device = if i < 10 or i % 2 == 0 { "u".repeat(60) } else { pad(i, 'd', 60) }
+    var record = record_of(pad(i, '0', 8) + ",{site},{device}" + ",-".repeat(97))
+    if i >= 10 { record[i / 2] = copy "1".bytes }
+    record
+  })
+
+  Encoded { bytes, sources } = encode_naming(records, [0], each(1, 16))
+  expect sources.has(0) and bytes.size <= 24_543
+}
+
 // Site b saves less than its tables cost, so it only pays once another site has paid for them.
 test "a name that didn't pay isn't tried again where it's repeated" {
   records = List.filled_by(43, id => {
