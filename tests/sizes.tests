@@ -74,7 +74,7 @@ pub fn expect_templates_pay(records: [Record], bases: [Record], choices: [Int], 
   }
 }
 
-fn stored_fields(record: Record, base: Record) -> List<Int> {
+pub fn stored_fields(record: Record, base: Record) -> List<Int> {
   List.filled_by(record.size, field => field).filter(field => record[field] != base[field])
 }
 
