@@ -1,6 +1,6 @@
 // Says how a batch will be laid out, and exactly how many bytes that takes.
 
-part plan_sharing
+part plan_groups, plan_sharing
 
 import ./format
 import ./layout
@@ -213,7 +213,8 @@ pub fn Plan.plain(records: Records, edit tables: Tables) -> Plan {
 }
 
 // Returns this plan with a template made from the given record, and given to the records that seem
-// to gain by it. The result may be larger than this plan.
+// to gain by it. The result may be larger than this plan. With sharing off, it's smaller whenever
+// moving just that record and any one group would make it so.
 pub fn Plan.with_template(self, records: Records, edit tables: Tables, source: Size) -> Plan {
   require @templates.size < u8.max_value()
   proved require @is_from(records, tables), source < records.count
@@ -245,6 +246,41 @@ pub fn Plan.with_template(self, records: Records, edit tables: Tables, source: S
       table = tables.adopt(considered, row.table)
       placements[record] = Placement { template: u8(templates.size), row: Row { ..row, table } }
     }
+  }
+
+  trial = @revised(records, tables, templates, placements)
+  if trial.size < @size { return trial }
+
+  // A table is only saved if all its users leave, so one group may pay where those together don't.
+  is_moving =
+    @paying_group(records, edit tables, edit considered, template, moves) else return trial
+  @with_users(records, edit tables, template, is_moving)
+}
+
+// Returns this plan with a new template, which just the marked records use.
+fn Plan.with_users(
+  self,
+  records: Records,
+  edit tables: Tables,
+  template: Template,
+  is_moving: [Bool],
+) -> Plan {
+  proved require @is_from(records, tables)
+  proved require templates_fit(records, tables.field_sets, @sharing, @templates + [template])
+  claim result.templates.size == @templates.size + 1 and result.sharing.is_on == @sharing.is_on
+  claim result.is_from(records, tables) and has_grown(old tables, tables)
+
+  templates = @templates + [template]
+  var placements = copy @placements
+  for record, edit placement in placements {
+    invariant every done in 0..record {
+      placements[done].fits(records, tables.field_sets, @sharing, templates, done)
+    }
+
+    invariant has_grown(old tables, tables)
+
+    if not is_moving[record] { continue }
+    placement = place(records, edit tables, @sharing, templates, record, u8(templates.size))
   }
 
   @revised(records, tables, templates, placements)
