@@ -54,17 +54,19 @@ fn encode_requests(requests: [Request]) -> List<u8> {
 }
 ```
 
-- Names take the places that `max_templates` allows, in the order given. Once those are full, the rest of the list is passed over. The search goes on in any places that are left.
-- **A name only takes a place if its template makes the batch smaller,** counting sharing if it's on. A site with one request usually doesn't. Like any other template, a named one is dropped if later ones make it needless.
+- Names take the places that `max_templates` allows, in the order given. Once those are full, the rest of the list waits. The search goes on in any places that are left.
+- **A name only takes a place if its template makes the batch smaller,** counting sharing if it's on. A site with one request usually doesn't.
+- With sharing off, a name always takes a free place if the batch would be smaller with just that record and any one group on its template. A group is all the records that differ from it in exactly the same fields.
+- A named template is dropped if later ones make it needless. Its place is then offered to the names that are waiting, in order, and then to the search. A name that has been tried gets no second turn.
 - Any record may use a named template, and the encoder decides which do.
 - A repeated number counts once, where it first appears.
 - The first number that isn't a record fails with `no_such_record(number)`, wherever it is in the list, and even with a limit of 0.
 
 The list applies to that one call, with sharing on or off, and bidders need no upgrade for it.
 
-Put the sites that matter most first. A name keeps its place even from a better template, so a poor list can give a larger batch than an empty one, or one that's too large to encode.
+Put the sites that matter most first. A name keeps its place even from a better template, so **a poor list can make a batch several times larger than an empty one,** or too large to encode. Encoding doesn't fall back on an empty list.
 
-Each name that's tried takes about one pass over the records, whether or not it pays. With 100,000 records of two fields, that was 0.5 ms, or 1.7 ms with sharing on. So in a large batch, leave out the sites that have just one request.
+Each name that's tried takes about one pass over the records, whether or not it pays, and however many there are. With 100,000 records of two fields, that was 0.6 ms, or 2 ms with sharing on. So in a large batch, leave out the sites that have just one request.
 
 ## Sharing values
 A record has one template, so a device or a page that varies apart from its site is stored again and again. With `builder.encode(share_values: true)`, the batch keeps such a value once, and each record or template that would store it has a reference of 4 bytes. Values match when they're equal byte for byte, in any fields. The batch is never larger than with sharing off.
@@ -80,32 +82,44 @@ A value of s bytes that n places would store is shared if (n - 1) × s > 4 × n 
 ## How it works
 A record stores only the fields that differ from its template, and an offset table says which of its slots each is in. Lengths and absence are in the slots, so all records that override the same fields share one table. A read looks in the record's table, and then at most in its template's, and follows at most one reference. src/format.stet describes the bytes.
 
-The encoder tries the named records as templates, and then ones that it proposes from a sample. For each, it works out the exact size of the whole batch with it, and keeps it only if that's smaller. At the end it tries the batch without each template: its records each take whichever other gives the smallest row, or all go to one other template, or to none. It drops the template if the batch is no larger, and goes on until none can be dropped. This is a greedy search, so it may not find the smallest layout, and may keep a template that some other split of its records would make needless.
+The encoder tries the named records as templates, and then ones that it proposes from a sample, by what they seem to save in rows and cost in tables. For each, it works out the exact size of the whole batch with it, and keeps it only if that's smaller. At the end it tries the batch without each template: its records each take whichever other gives the smallest row, or all go to one other template, or to none. It drops the template if the batch is no larger, and goes on until none can be dropped. If it dropped a named one, it fills the places again, and so on.
 
 With sharing on, each trial's size counts the values that it would share, so a template has to beat sharing alone. Which records to move is then only estimated. The encoder also searches with sharing off, from the same names. If that batch is smaller, it takes those templates instead, shares values among their rows, and drops the templates that no longer pay.
 
 A table takes a byte for each field, or two if there are over 255. So very wide records that each override different fields gain little.
+
+## What the search can miss
+The search adds one template at a time, so it may not find the smallest layout. Each round samples about 32 records, or the square root of their number if that's more, and it stops after four rounds in a row that add nothing. It can miss these, which naming a record gets round:
+- **A small site.** It needs two of a site's requests in one sample, and usually three if sites with varying flags are using up the rounds. Beside many such sites, it has missed one with a tenth of the requests.
+- **A rare request that would make the best template.** Where flags vary, that's often one with no flags, since all the others then share a table. In 1,000 requests from one site, it was found in all of 100 batches if one request in 10 had no flags, and in over 90 if one in 50 had none. It's missed more often among other sites with flags. A poorer template may then take the place, and the batch can be several times too large.
+- **Tables that are shared too thinly to show in a sample.** It then prefers a template that needs fewer tables, even if that saves less. That has cost up to 10% with 100,000 requests, and 50% in a batch of 2 million with 20 random flags.
+- **A use for a place that one of its own templates leaves.** Places are only filled again when a named template is dropped.
+
+It has other limits too:
+- A higher limit on templates can give a larger batch.
+- It never adds templates that would only pay together, and may keep one that some other split of its records would make needless.
+- With sharing on, a needless template can stay, as can one that pays although no record uses it.
 
 ## Size and speed
 test/bench.stet makes up requests of 40 fields from 24 sites. These are rough figures from one core of a Xeon server. In the largest batch, cache misses dominate.
 
 | Records in a batch | Bytes a record | With no templates | Add and encode a record | Read a random field |
 |-:|-:|-:|-:|-:|
-| 100 | 286 | 698 | 3.5 µs | 10 ns |
-| 1,000 | 225 | 681 | 1.4 µs | 11 ns |
-| 100,000 | 201 | 678 | 4 µs | 30 to 60 ns |
+| 100 | 286 | 698 | 2.9 µs | 10 ns |
+| 1,000 | 225 | 681 | 1.2 µs | 11 ns |
+| 100,000 | 201 | 678 | 2.1 µs | 30 to 60 ns |
 
-Encoding takes about one pass over the records for each template, and more when they need many tables. 100,000 requests of 100 fields, of which 20 vary at random, take 9 µs a record with 16 templates and 60 µs with 255. A builder holds 8 bytes for each field of each record, even an absent one.
+Encoding takes about one pass over the records for each template, and more when they need many tables. 100,000 requests of 100 fields, of which 20 vary at random, take 6 µs a record to encode with 16 templates, and 50 µs with 255. A builder holds 8 bytes for each field of each record, even an absent one.
 
 The benchmark's mixed requests also have one of 300 pages, 100 devices and 50 cities, each drawn apart from the site. Each pair of figures is with sharing off, and then on, and the limit is 16 templates.
 
 | Mixed records in a batch | Bytes a record | With no templates | Add and encode a record | Read a random field |
 |-:|-:|-:|-:|-:|
-| 100 | 377, 298 | 756, 422 | 3.1, 16 µs | 10, 11 ns |
-| 1,000 | 306, 124 | 748, 237 | 1.4, 5.3 µs | 11, 13 ns |
-| 100,000 | 295, 76 | 744, 193 | 2.3, 6.2 µs | 23, 24 ns |
+| 100 | 377, 299 | 756, 422 | 3.0, 18 µs | 10, 11 ns |
+| 1,000 | 309, 121 | 748, 237 | 1.2, 4.8 µs | 11, 13 ns |
+| 100,000 | 295, 76 | 744, 193 | 1.8, 5.4 µs | 23, 24 ns |
 
-Those times are the best of four runs. With sharing on, `encode` usually takes 3 to 6 times as long. The most that was measured is 8 times, with 255 templates and values that were mostly unique. Peak memory, counting the builder, was at most 15% higher in two batches of 100,000.
+Those times are the best of four runs. With sharing on, `encode` usually takes 3 to 7 times as long. It has taken 16 times as long, with a limit of 255, where it found many more templates. Peak memory, counting the builder, was at most 15% higher in two batches of 100,000.
 
 ## What's proved
 The claims are in proved.stet, bidbatch.stet, src/reader.stet and src/writer.stet. src/layout.stet says what a batch's bytes mean.
@@ -139,9 +153,10 @@ Of building:
 - That a read takes a fixed number of steps. Three tests would run out of steps if it walked over the records, the fields or the shared values. Another checks that the reader's source has no loop, and makes only calls from a short list.
 - That each template pays for itself. A plain model works out the batch's size without it, in the ways that "How it works" lists. With sharing on, it tries just the first of those.
 - That values of under 32 bytes are shared just as "Sharing values" says, and that none is shared from only one place.
-- That the search finds templates at all, and good ones. An encoder that never added one would pass the proofs.
-- That names take the places in order and ahead of the search, that a repeat counts once, and that one which doesn't pay takes no place. An encoder that only checked the list's numbers would pass the proofs. A name that could pay doesn't always get a place (see REVIEWS.md).
-- That each name takes about one pass, and that memory doesn't pile up with names that don't pay. test/many_names.stet names every record of a batch.
+- That the search finds templates at all, and good ones. An encoder that never added one would pass the proofs. On drawn mixes of sites with varying flags, a test compares it with naming each site.
+- That names take the places in order and ahead of the search, that a repeat counts once, that one which doesn't pay takes no place, and that a dropped one's place is offered again. An encoder that only checked the list's numbers would pass the proofs.
+- That a name gets a free place if it would pay with any one group. The plain model tries every group.
+- That each name takes about one pass, and that memory doesn't pile up with names that don't pay. test/many_names.stet names every record of a batch, and 150 records that each make the last one needless.
 - That encoding's time grows no faster than the number of templates, and that its memory stays within a few times the records' size. test/scaling.stet checks batches of many shapes, and on four that sharing takes under 20 times as long.
 - That records which only fit in 2 GiB with templates get encoded. That depends on the search finding them.
 - That there are no unused tables, templates, shared values or bytes, that templates share tables too, and that each template is one of the records. A second, plain reader checks these. With sharing on, a template that no record uses can stay, in the rare case that it still makes the batch smaller.

@@ -57,7 +57,8 @@ pub fn Builder.add(edit self, values: [[u8]?]) fails BuildError {
 // as long, and bidders need a release that can read it.
 //
 // `templates_from` names records, counted from 0, to try as templates before the search does. Each
-// in turn takes a place if it makes the batch smaller, until `max_templates` of them have.
+// in turn takes a place if it makes the batch smaller, until `max_templates` of them have. If one
+// becomes needless, its place goes to the names that haven't had a turn, and then to the search.
 pub fn Builder.encode(
   self,
   max_templates: u8 = 16,

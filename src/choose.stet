@@ -170,8 +170,8 @@ fn add_named_templates(
   plan
 }
 
-// Returns the template that lost most records to a new one, for each that it kept. Of
-// several, it's the newest.
+// Returns the template that lost most records to a new one, for each that it kept. A tie goes to
+// the newest.
 fn most_displaced(before: Plan, after: Plan) -> u8? {
   claim if result is some(template) { 1 <= template <= before.templates.size }
 
