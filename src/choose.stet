@@ -93,6 +93,7 @@ fn drop_and_refill(
 
   var plan = start
   loop {
+    // Each template that is added saves a byte, and no drop costs one.
     invariant improves_on(plan, old start, max_templates)
     decreases plan.size
 
@@ -147,6 +148,7 @@ fn add_named_templates(
 
   var plan = start
   while plan.templates.size < max_templates and names.are_waiting() {
+    // Each template that is added saves a byte, and no drop costs one.
     invariant improves_on(plan, old start, max_templates)
     decreases names.sources.size - names.tried
 

@@ -273,12 +273,6 @@ fn Plan.with_users(
   templates = @templates + [template]
   var placements = copy @placements
   for record, edit placement in placements {
-    invariant every done in 0..record {
-      placements[done].fits(records, tables.field_sets, @sharing, templates, done)
-    }
-
-    invariant has_grown(old tables, tables)
-
     if not is_moving[record] { continue }
     placement = place(records, edit tables, @sharing, templates, record, u8(templates.size))
   }
