@@ -1,7 +1,7 @@
 # Notes
 
 ## Open questions
-None.
+- Should a place be filled again when one of the search's own templates is dropped? The ticket only asks that for named ones, so here it isn't. Doing it made batches under 1% smaller on average, and took one of README.md's past 1.5 times as long to encode.
 
 ## Rules that must always hold
 1. Every field reads exactly as I supplied it, shared or not, and whichever records I name. An absent field stays absent even if its template has a value, and an empty value isn't an absent one.
@@ -17,7 +17,6 @@ None.
 
 ## Other rules
 - A template that only breaks even is dropped, just as it wouldn't be added.
-- Templates aren't added as a group, even if they'd pay as one. The search needn't find every template that later becomes needless.
 - If the search that counts sharing ends larger than the batch with sharing off, that batch's templates are used instead. Each of those paid by itself without sharing, and any that's found not to pay with it is dropped. If that one was named, its place goes to the names that were still waiting with sharing off, and then to the search.
 - A named record is tried once, where it first appears in the list. It gets no second turn if it's repeated, or if a place comes free, though the search may still pick it.
 - A named number that isn't a record, such as a negative one, is reported even if the batch is also too large.
