@@ -156,7 +156,7 @@ Of building:
 - That the search finds templates at all, and good ones. An encoder that never added one would pass the proofs. On drawn mixes of sites with varying flags, a test compares it with naming each site.
 - That names take the places in order and ahead of the search, that a repeat counts once, that one which doesn't pay takes no place, and that a dropped one's place is offered again. An encoder that only checked the list's numbers would pass the proofs.
 - That a name gets a free place if it would pay with any one group. The plain model tries every group.
-- That each name takes about one pass, and that memory doesn't pile up with names that don't pay. test/many_names.stet names every record of a batch, and 150 records that each make the last one needless.
+- That each name takes about one pass, and that memory doesn't pile up with names that don't pay. test/many_names.stet names most records of a batch, and 150 records that each make the last one needless.
 - That encoding's time grows no faster than the number of templates, and that its memory stays within a few times the records' size. test/scaling.stet checks batches of many shapes, and on four that sharing takes under 20 times as long.
 - That records which only fit in 2 GiB with templates get encoded. That depends on the search finding them.
 - That there are no unused tables, templates, shared values or bytes, that templates share tables too, and that each template is one of the records. A second, plain reader checks these. With sharing on, a template that no record uses can stay, in the rare case that it still makes the batch smaller.

@@ -263,11 +263,16 @@ fn try_dropping(records: Records, edit tables: Tables, plan: Plan, template: u8)
       and rest.templates.size == plan.templates.size - 1
   }
 
+  table_count = tables.count()
   closest = plan.without_template(records, edit tables, template, none)
   if closest.size <= plan.size { return closest }
-  heir = try heirs.find(records, tables, plan, template, closest)
-  trial = plan.without_template(records, edit tables, template, heir)
-  if trial.size <= plan.size { return trial }
-  if not plan.sharing.is_on { panic("with sharing off, an heir's price is exact") }
+  if heirs.find(records, tables, plan, template, closest) is some(heir) {
+    trial = plan.without_template(records, edit tables, template, heir)
+    if trial.size <= plan.size { return trial }
+    if not plan.sharing.is_on { panic("with sharing off, an heir's price is exact") }
+  }
+
+  // Each refill has the templates tried again, so these tables can't be left to pile up.
+  tables.truncate(table_count)
   none
 }

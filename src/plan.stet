@@ -240,6 +240,7 @@ pub fn Plan.with_template(self, records: Records, edit tables: Tables, source: S
   }
 
   templates = @templates + [template]
+  table_count = tables.count()
   var placements = copy @placements
   for (record, row) in moves {
     if savings[row.table] > 0 {
@@ -254,6 +255,7 @@ pub fn Plan.with_template(self, records: Records, edit tables: Tables, source: S
   // A table is only saved if all its users leave, so one group may pay where those together don't.
   is_moving =
     @paying_group(records, edit tables, edit considered, template, moves) else return trial
+  tables.truncate(table_count)  // Or each such trial would leave its tables behind.
   @with_users(records, edit tables, template, is_moving)
 }
 

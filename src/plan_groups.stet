@@ -57,7 +57,7 @@ fn Plan.paying_group(
 }
 
 // Returns each table's fate by TableId, once the template is added and its source has moved to it.
-// Most tables are seen to stay after a user or two, so this takes much less than a pass.
+// Most tables are seen to stay after a user or two, so few records are usually compared.
 fn Plan.table_fates(
   self,
   records: Records,

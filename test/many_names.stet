@@ -1,4 +1,4 @@
-// Checks that encoding stays cheap when every record is named. Each name should take about a pass
+// Checks that encoding stays cheap when most records are named. Each name should take about a pass
 // over the records, and memory shouldn't grow with their number.
 
 import bidbatch { Batch, Builder }
@@ -8,6 +8,9 @@ import tasks
 const record_count = 3000
 const field_count = 24
 const max_templates = 255
+
+// Nearly one name in ten pays, so naming them all would fill the places before the list ended.
+const name_count = 2400
 
 // Each name may take this many times as long as encoding with no templates, and all of them this
 // many times the builder's memory, which is 8 bytes a field.
@@ -37,11 +40,11 @@ fn is_cheap(builder: Builder, share_values: Bool) -> Bool {
   start = Clock.monotonic()
   _ = builder.encode(0, share_values)
   limits = tasks.Limits {
-    cpu: :total((Clock.monotonic() - start) * (allowance * record_count)),
+    cpu: :total((Clock.monotonic() - start) * (allowance * name_count)),
     memory: allowance * 8 * field_count * record_count,
   }
 
-  named = List.filled_by(record_count, record => record)
+  named = List.filled_by(name_count, record => record)
   bytes = tasks.isolated(
     limits,
     () => builder.encode(max_templates, share_values, named),
