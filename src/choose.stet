@@ -215,12 +215,14 @@ pub fn add_templates(
 
     misses += 1
     source = candidates.propose(records, tables, plan, rejected, edit rng) else continue
+    table_count = tables.count()
     trial = plan.with_template(records, edit tables, source)
     if trial.size < plan.size {
       plan = trial
       misses = 0
     } else {
       rejected.push(source)
+      tables.truncate(table_count)
     }
   }
 
