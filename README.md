@@ -33,6 +33,8 @@ Records and fields are numbered from 0. A value is any bytes, or `none` if it's 
 | `batch.get(record, field)` | Returns a slice of the bytes, or `none`. It fails if there's no such record or field, or it meets an impossible offset. |
 | `batch.record_count` | How many records there are. There are also `field_count`, `template_count`, `table_count` and `shared_value_count`. |
 
+You can add more records after encoding, and encode them all again. The same records and options always give the same bytes.
+
 There's no checksum, so damage in transit can give wrong values.
 
 ## Naming records
@@ -57,7 +59,7 @@ fn encode_requests(requests: [Request]) -> List<u8> {
 - Names take the places that `max_templates` allows, in the order given. Once those are full, the rest of the list waits. The search goes on in any places that are left.
 - **A name only takes a place if its template makes the batch smaller,** counting sharing if it's on. A site with one request usually doesn't.
 - With sharing off, a name always takes a free place if the batch would be smaller with just that record and any one group on its template. A group is all the records that differ from it in exactly the same fields.
-- A named template is dropped if later ones make it needless. Its place is then offered to the names that are waiting, in order, and then to the search. A name that has been tried gets no second turn.
+- A named template is dropped if later ones make it needless. Its place is then offered to the names that are waiting, in order, and then to the search. A name that has been tried gets no second turn, though the search may still pick its record.
 - Any record may use a named template, and the encoder decides which do.
 - A repeated number counts once, where it first appears.
 - The first number that isn't a record fails with `no_such_record(number)`, wherever it is in the list, and even with a limit of 0.
