@@ -1,30 +1,18 @@
 import bidbatch { Batch, BuildError }
 import random
 import ./helpers {
-  FieldCount, Record, RecordCount, builder_of, pad, read_all, record_of, records_of_runs,
-  similar_records,
+  FieldCount, Record, RecordCount, builder_of, pad, record_of, records_of_runs, similar_records,
 }
-import ./layout { expect_layout }
+import ./rules { Encoded, checked_encode }
 
-// A batch, and the first record that's equal to each of its templates.
-data Encoded { bytes: List<u8>, sources: List<Int> }
-
-// Encodes records with some of them named, and checks the rules that hold for every batch.
+// A shorter way to call `checked_encode` with names.
 fn encode_naming(
   records: [Record],
   named: [Int],
   max_templates: u8 = 16,
   share_values: Bool = false,
 ) -> Encoded {
-  builder = builder_of(records[0].size, records)
-  bytes = builder.encode(max_templates, share_values, templates_from: named)
-  expect read_all(bytes) == records
-
-  templates = expect_layout(bytes, records, share_values)
-  expect templates.size <= max_templates
-  if templates.size > 0 { expect bytes.size < builder.encode(0, share_values).size }
-  expect bytes.size <= builder.encode(max_templates, templates_from: named).size
-  Encoded { bytes, sources: templates.filter_map(template => records.find(template)) }
+  checked_encode(records[0].size, records, max_templates, share_values, named)
 }
 
 fn first_numbers(count: Size) -> List<Int> { List.filled_by(count, number => number) }

@@ -1,31 +1,19 @@
 import bidbatch { Batch }
 import random
 import ./helpers {
-  FieldCount, Record, RecordCount, builder_of, pad, read_all, record_of, records_of_runs,
-  similar_records,
+  FieldCount, Record, RecordCount, builder_of, pad, record_of, records_of_runs, similar_records,
 }
-import ./layout { expect_layout }
+import ./rules { checked_encode }
 
-// The same records, encoded with sharing off and on.
-data Encoded { off: List<u8>, on: List<u8> }
-
-// Encodes records both ways, and checks the rules that hold for every batch with sharing on.
-fn encode_both(field_count: Size, records: [Record], max_templates: u8 = 16) -> Encoded {
-  builder = builder_of(field_count, records)
-  off = builder.encode(max_templates)
-  on = builder.encode(max_templates, share_values: true)
-  expect read_all(on) == records
-  expect on.size <= off.size and Batch.open(off).shared_value_count == 0
-
-  expect_layout(on, records, share_values: true)
-
-  template_count = Batch.open(on).template_count
-  expect template_count <= max_templates
-  if template_count > 0 { expect on.size < builder.encode(0, share_values: true).size }
-
-  // Releases from before sharing open only what starts like this.
-  expect on.starts_with("BID1") == (Batch.open(on).shared_value_count == 0)
-  Encoded { off, on }
+// Returns the records' batch with sharing off, and then with it on.
+fn encode_both(
+  field_count: Size,
+  records: [Record],
+  max_templates: u8 = 16,
+) -> (List<u8>, List<u8>) {
+  off = checked_encode(field_count, records, max_templates)
+  on = checked_encode(field_count, records, max_templates, share_values: true)
+  (off.bytes, on.bytes)
 }
 
 // Returns how many templates and how many shared values a batch has.
@@ -40,7 +28,7 @@ test "sites, pages and devices that vary apart are each stored once" {
     record_of(values.join(","))
   })
 
-  Encoded { off, on } = encode_both(4, records)
+  (off, on) = encode_both(4, records)
   expect off.size == 187_533 and on.size < 60_000
 
   long_values = Set.of(records.flat_map(record => record[1..].filter_map(value => value)))
@@ -50,24 +38,24 @@ test "sites, pages and devices that vary apart are each stored once" {
 
 test "two fields of one record share a value, and a part of it isn't matched" {
   (a40, a39) = ("a".repeat(40), "a".repeat(39))
-  Encoded { off, on } = encode_both(5, [record_of("{a40},{a40},{a39},,-")])
+  (off, on) = encode_both(5, [record_of("{a40},{a40},{a39},,-")])
   expect off.size == 157 and on.size < 157 and counts(on) == (0, 1)
 }
 
 test "short values that are used often are shared, with no templates allowed" {
   records = List.filled_by(1000, i => record_of(pad(i % 7, 'c', 12)))
-  Encoded { off, on } = encode_both(1, records, 0)
+  (off, on) = encode_both(1, records, 0)
   expect off.size == 23_020 and on.size < 20_000 and counts(on) == (0, 7)
 }
 
 test "a batch that shares nothing has the same bytes as with sharing off" {
-  Encoded { off, on } = encode_both(2, [record_of("r1,US"), record_of("r2,US")])
+  (off, on) = encode_both(2, [record_of("r1,US"), record_of("r2,US")])
   expect on == off and on.size == 53 and counts(on) == (0, 0)
 }
 
 test "a template that only paid without sharing isn't added" {
   rest = "a".repeat(1000) + ",-".repeat(253)
-  Encoded { off, on } = encode_both(255, [record_of("r1,{rest}"), record_of("r2,{rest}")])
+  (off, on) = encode_both(255, [record_of("r1,{rest}"), record_of("r2,{rest}")])
   expect off.size == 1822 and counts(off) == (1, 0)
   expect on.size < 1400 and counts(on) == (0, 1)
 }
@@ -87,7 +75,7 @@ fn mostly_alike() -> List<Record> {
 }
 
 test "a value that only a template stores isn't shared, and sharing doesn't split a table" {
-  Encoded { off, on } = encode_both(32, mostly_alike(), 1)
+  (off, on) = encode_both(32, mostly_alike(), 1)
   expect off.size == 2241 and on.size < 2241 and counts(on) == (1, 1)
 
   shared_start = 23 + 9 + 100 * 10 + Int(Batch.open(on).table_count) * 32
@@ -96,13 +84,13 @@ test "a value that only a template stores isn't shared, and sharing doesn't spli
 }
 
 test "a batch that shares values is refused if it's cut short" {
-  bytes = encode_both(32, mostly_alike(), 1).on
+  (_, bytes) = encode_both(32, mostly_alike(), 1)
   for size in 0..19 { expect Batch.open(bytes[..size]) fails :not_a_batch }
   for size in 19..bytes.size { expect Batch.open(bytes[..size]) fails :wrong_size }
 }
 
 test "no damaged byte of a batch that shares values crashes a reader" {
-  sound = encode_both(32, mostly_alike(), 1).on
+  (_, sound) = encode_both(32, mostly_alike(), 1)
   byte: u8 = each(0, 255)
   for at in 0..sound.size {
     var bytes = copy sound
@@ -120,19 +108,19 @@ test "a value is shared just when that saves bytes by itself" {
   (size, uses) = each((5, 14), (6, 8), (7, 6), (8, 5), (9, 4), (10, 4), (11, 3), (16, 3), (17, 2))
   is_enough = each(false, true)
   record: Record = List.filled(uses - Int(not is_enough), some(List.filled(size, u8('v'))))
-  Encoded { off, on } = encode_both(record.size, [record])
+  (off, on) = encode_both(record.size, [record])
   expect counts(on) == (0, Int(is_enough)) and (on.size < off.size) == is_enough
 }
 
 test "values that are absent, empty or no longer than a reference are never shared" {
-  Encoded { off, on } = encode_both(4, List.filled(1000, record_of("-,,a,abcd")), 0)
+  (off, on) = encode_both(4, List.filled(1000, record_of("-,,a,abcd")), 0)
   expect on == off
 }
 
 test "sharing may be on with no records, no fields or no values" {
   field_count = each(0, 1, 5)
   records: List<Record> = List.filled(each(0, 1, 40), List.filled(field_count, none))
-  Encoded { off, on } = encode_both(field_count, records)
+  (off, on) = encode_both(field_count, records)
   expect on == off
 }
 
@@ -140,7 +128,7 @@ test "sharing may be on with no records, no fields or no values" {
 test "sharing doesn't widen a row's slots" {
   a32 = "a".repeat(32)
   record = record_of("{a32},{a32}," + "b".repeat(63) + ",".repeat(997))
-  Encoded { off, on } = encode_both(1000, [record])
+  (off, on) = encode_both(1000, [record])
   expect on.size == off.size - 16
 }
 
@@ -158,7 +146,7 @@ test "sharing doesn't lead the search to a larger batch" {
         """,
     ),
   )
-  Encoded { off, on } = encode_both(field_count, records_of_runs(field_count, text))
+  (off, on) = encode_both(field_count, records_of_runs(field_count, text))
   expect (off.size, on.size) == sizes
 }
 
@@ -187,13 +175,14 @@ test "batches of similar records keep every rule of sharing" (
 
 test "sharing works with tables of either width" {
   field_count = each(255, 256, 300)
-  (templates, shared) = counts(encode_both(field_count, similar_records(1, field_count, 20)).on)
+  (_, on) = encode_both(field_count, similar_records(1, field_count, 20))
+  (templates, shared) = counts(on)
   expect templates > 0 and shared > 0
 }
 
 test "the same records and options give the same bytes, whatever was encoded before" (seed: u32) {
   records = similar_records(seed, 8, 50)
-  Encoded { off, on } = encode_both(8, records)
+  (off, on) = encode_both(8, records)
   builder = builder_of(8, records)
   expect builder.encode(share_values: true) == on and builder.encode() == off
 }

@@ -1,30 +1,16 @@
 import bidbatch { Batch }
 import random
 import ./helpers {
-  FieldCount, Record, RecordCount, builder_of, read_all, record_of, records_of_runs,
-  similar_records,
+  FieldCount, Record, RecordCount, builder_of, record_of, records_of_runs, similar_records,
 }
-import ./layout { expect_layout }
-
-// Encodes records, and checks the rules that hold for every batch.
-fn checked_encode(field_count: Size, records: [Record], max_templates: u8 = 16) -> List<u8> {
-  builder = builder_of(field_count, records)
-  bytes = builder.encode(max_templates)
-  expect read_all(bytes) == records
-  expect_layout(bytes, records)
-
-  template_count = Batch.open(bytes).template_count
-  expect template_count <= max_templates
-  expect bytes.size <= builder.encode(0).size - template_count
-  bytes
-}
+import ./rules { checked_encode }
 
 test "a field stays absent or empty although its template has a value" {
   var records = List.filled(8, record_of("news.example/sport/football,300x250,deal-7,-"))
   records.push(record_of("news.example/sport/football,300x250,-,-"))
   records.push(record_of("news.example/sport/football,300x250,,-"))
   records.push(record_of("news.example/sport/football,300x250,a-much-longer-deal,-"))
-  bytes = checked_encode(4, records)
+  bytes = checked_encode(4, records).bytes
   batch = Batch.open(bytes)
   expect batch.get(0, 2) == "deal-7".bytes
   expect batch.get(8, 2) is none
@@ -42,17 +28,17 @@ test "a template that would only break even isn't added" {
   saving = each(-1, 0, 1, 2)
   var record: Record = List.filled(field_count, none)
   record[0] = List.filled(8 + field_count + saving, u8('x'))
-  bytes = checked_encode(field_count, [record, record])
+  bytes = checked_encode(field_count, [record, record]).bytes
   expect Batch.open(bytes).template_count == Int(saving > 0)
-  expect bytes.size == checked_encode(field_count, [record, record], 0).size - max(saving, 0)
+  expect bytes.size == checked_encode(field_count, [record, record], 0).bytes.size - max(saving, 0)
 }
 
 test "a record doesn't take a template if its new table would cost more than it saves" {
   padding = ",-".repeat(47)
   var records = List.filled(5, record_of("a-site-that-many-share.example,300x250,us{padding}"))
-  before = checked_encode(50, records).size
+  before = checked_encode(50, records).bytes.size
   records.push(record_of("other.example,728x90,us{padding}"))
-  expect checked_encode(50, records).size == before + 10 + 3 + 21
+  expect checked_encode(50, records).bytes.size == before + 10 + 3 + 21
 }
 
 // The second site saves less than a table costs, so it only pays by sharing the first one's.
@@ -62,7 +48,7 @@ test "a template isn't charged for tables that are already in use" {
     record_of("{id},{site}" + ",-".repeat(98))
   })
 
-  expect Batch.open(checked_encode(100, records)).template_count == 2
+  expect Batch.open(checked_encode(100, records).bytes).template_count == 2
 }
 
 test "a template is dropped if dropping another has made it needless" {
@@ -70,13 +56,13 @@ test "a template is dropped if dropping another has made it needless" {
     a8 a50 b30 | b15 b30 a50 | a8 b30 c50 | a8 a50 b30 | b15 a50 b30 | b15 c3 a50 |
     b15 a50 c50 | a8 a50 a50 | a8 c3 c50 | a8 c3 c50 | a8 b30 c50 | b15 a50 a50
     """)
-  bytes = checked_encode(3, records)
+  bytes = checked_encode(3, records).bytes
   expect bytes.size == 598 and Batch.open(bytes).template_count == 2
 }
 
 test "a template is dropped if larger rows would save a table" {
   records = records_of_runs(22, "b50 c8 | a8 c8 | b50 a8 | a8 a8 | c30 c8 | c30 c8")
-  expect Batch.open(checked_encode(22, records)).template_count == 2
+  expect Batch.open(checked_encode(22, records).bytes).template_count == 2
 }
 
 // In the first, its records each take their smallest row. In the second, they all go to one place.
@@ -92,7 +78,7 @@ test "a template that breaks even among others is dropped" {
         """,
     ),
   )
-  expect checked_encode(field_count, records_of_runs(field_count, text)).size == size
+  expect checked_encode(field_count, records_of_runs(field_count, text)).bytes.size == size
 }
 
 // With so few values, templates overlap, and often only just pay for themselves.
@@ -120,7 +106,7 @@ test "batches of similar records keep every rule" (
 
 test "templates work with tables of either width" {
   field_count = each(255, 256, 300)
-  bytes = checked_encode(field_count, similar_records(1, field_count, 20))
+  bytes = checked_encode(field_count, similar_records(1, field_count, 20)).bytes
   expect Batch.open(bytes).template_count > 0
 }
 
@@ -134,7 +120,7 @@ test "a builder can take more records after it's encoded" {
   var builder = builder_of(2, records)
   expect builder.encode() == builder.encode()
   builder.add(["one more", none])
-  expect builder.encode() == checked_encode(2, records + [record_of("one more,-")])
+  expect builder.encode() == checked_encode(2, records + [record_of("one more,-")]).bytes
 }
 
 fn request(id: Int, site: Int) -> Record {
@@ -148,14 +134,14 @@ test "each site gets a template, whether its records are together or interleaved
     request(id, if is_interleaved { id % site_count } else { id * site_count / 800 })
   })
 
-  bytes = checked_encode(4, records)
+  bytes = checked_encode(4, records).bytes
   expect Batch.open(bytes).template_count == site_count
   expect bytes.find_all_bytes("https://").size == site_count
 }
 
 test "the only template goes to the site that saves most" {
   records = List.filled_by(300, id => request(id, if id < 100 { id / 10 } else { 10 }))
-  expect checked_encode(4, records, 1).find_all_bytes("site-10.").size == 1
+  expect checked_encode(4, records, 1).bytes.find_all_bytes("site-10.").size == 1
 }
 
 test "there are at most 16 templates unless the caller allows more" {
@@ -166,24 +152,24 @@ test "there are at most 16 templates unless the caller allows more" {
 
 test "the format's last template can be used" {
   records = List.filled_by(3000, id => request(id, id % 300))
-  expect Batch.open(checked_encode(4, records, 255)).template_count == 255
+  expect Batch.open(checked_encode(4, records, 255).bytes).template_count == 255
 }
 
 test "records with nothing in common get no template" {
   records = List.filled_by(100, id => record_of("request-{id},site-{id}"))
-  expect Batch.open(checked_encode(2, records)).template_count == 0
+  expect Batch.open(checked_encode(2, records).bytes).template_count == 0
 }
 
 test "one huge record doesn't hide what the rest share" {
   var records = List.filled_by(200, id => request(id, 0))
   records[0][0] = List.filled(2_000_000, u8('x'))
-  expect checked_encode(4, records).find_all_bytes("https://").size == 1
+  expect checked_encode(4, records).bytes.find_all_bytes("https://").size == 1
 }
 
 test "two large records that are alike are found among many that aren't" {
   var records = List.filled_by(1000, id => record_of("request-{id},-"))
   for id in [300, 700] { records[id][1] = List.filled(10_000, u8('x')) }
-  expect Batch.open(checked_encode(2, records)).template_count == 1
+  expect Batch.open(checked_encode(2, records).bytes).template_count == 1
 }
 
 // The large family's records all have one table as they are, and would each need their own if they
@@ -195,6 +181,6 @@ test "a family whose tables cost too much doesn't hide one that pays" {
   })
 
   records.append(List.filled(100, record_of("-,".repeat(99) + "a-value-that-is-worth-sharing")))
-  bytes = checked_encode(100, records)
+  bytes = checked_encode(100, records).bytes
   expect Batch.open(bytes).template_count == 1 and bytes.find_all_bytes("worth").size == 1
 }
