@@ -1,3 +1,4 @@
+import /tests/helpers { draw_runs, hold }
 import ./reader { Batch }
 import ./writer
 
@@ -85,14 +86,9 @@ test "sampling comes within 10% of trying every record" {
 // The templates are added whether or not they pay, so that records move in all sorts of ways.
 test "counting only the moved records gives the same plan as counting them all" {
   for seed in 0..500 {
-    var rng = random.new(seed), held = Records.new(3)
-    values = [8, 120, 15, 32, 6].map(size => "x".repeat(size))
-    for _ in 0..4 + rng.below(10) {
-      var record = List<[u8]?>()
-      for field in 0..3 { record.push(values[field + rng.below(3)].bytes) }
-      held.add(record)
-    }
-
+    var rng = random.new(seed)
+    count = 4 + rng.below(10)
+    held = hold(3, draw_runs(edit rng, 3, count, "x8 x120 x15 x32 x6"))
     var tables = Tables.new(held.field_count)
     var plan = Plan.plain(held, edit tables)
     plan = plan.with_sharing(held, tables)

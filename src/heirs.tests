@@ -1,19 +1,14 @@
 import random
+import /tests/helpers { draw_runs, hold }
 
 // With so few values, an heir often only just fits, or only just doesn't. The templates are added
 // whether or not they pay.
 test "pricing the heirs finds the same one as making a plan for each" {
   field_count = each(3, 24)
   for seed in 0..300 {
-    var rng = random.new(seed), held = Records.new(u16(field_count))
-    values = [8, 50, 15, 30, 3].map(size => "x".repeat(size))
-    for _ in 0..4 + rng.below(10) {
-      var record = List<[u8]?>()
-      for field in 0..3 { record.push(values[field + rng.below(3)].bytes) }
-      record.grow_to(field_count, none)
-      held.add(record)
-    }
-
+    var rng = random.new(seed)
+    count = 4 + rng.below(10)
+    held = hold(field_count, draw_runs(edit rng, field_count, count, "x8 x50 x15 x30 x3"))
     var tables = Tables.new(held.field_count)
     var plan = Plan.plain(held, edit tables)
     for source in 0..4 { plan = plan.with_template(held, edit tables, source) }

@@ -4,9 +4,8 @@
 
 import random
 import /src/plan { Plan }
-import /src/records as held_records { Records }
 import /src/tables { Tables }
-import ./helpers { Record }
+import ./helpers { Record, hold }
 import ./sizes { batch_size, stored_fields }
 
 fn a_group_pays(records: [Record], bases: List<Record>, choices: [Int], name: Int) -> Bool {
@@ -38,16 +37,7 @@ test "with any templates or none, the trial of a name pays if it would with any 
   for seed in 0..1000 {
     var rng = random.new(seed)
     records = draw_records(edit rng)
-    var held = Records.new(u16(records[0].size))
-    for record in records {
-      var values = List<[u8]?>()
-      for value in record {
-        values.push(if value is some(bytes) { bytes[..] } else { none })
-      }
-
-      held.add(values)
-    }
-
+    held = hold(records[0].size, records)
     var tables = Tables.new(held.field_count)
     var plan = Plan.plain(held, edit tables)
     var bases: List<Record> = [List.filled(held.field_count, none)]

@@ -1,5 +1,6 @@
 import bidbatch { Batch, Builder }
 import random
+import /src/records as held_records { Records }
 
 // The plain version of a record, and a list of them is the plain version of a batch.
 pub type Record = List<List<u8>?>
@@ -11,18 +12,27 @@ pub fn record_of(line: Str) -> Record {
 
 pub fn pad(number: Int, fill: u8, size: Size) -> Text { "{number}".pad_start(size, fill) }
 
-pub fn builder_of(field_count: Size, records: [Record]) -> Builder {
-  var builder = Builder.new(u16(field_count))
-  for record in records {
-    var values = List<[u8]?>()
-    for value in record {
-      values.push(if value is some(bytes) { bytes[..] } else { none })
-    }
-
-    builder.add(values)
+// Borrows a record's values, as `add` takes them.
+fn values_of(record: Record) -> List<[u8]?> {
+  var values = List<[u8]?>()
+  for value in record {
+    values.push(if value is some(bytes) { bytes[..] } else { none })
   }
 
+  values
+}
+
+pub fn builder_of(field_count: Size, records: [Record]) -> Builder {
+  var builder = Builder.new(u16(field_count))
+  for record in records { builder.add(values_of(record)) }
   builder
+}
+
+// Returns what a builder would hold, for tests that make plans themselves.
+pub fn hold(field_count: Size, records: [Record]) -> Records {
+  var held = Records.new(u16(field_count))
+  for record in records { held.add(values_of(record)) }
+  held
 }
 
 pub fn read_all(bytes: [u8]) -> List<Record> {
@@ -43,6 +53,20 @@ pub fn records_of_runs(field_count: Size, text: Str) -> List<Record> {
     record.grow_to(field_count, none)
     record
   })
+}
+
+// These sizes are near the line for sharing, so one record's move often changes what others share.
+pub const borderline_runs = "a8 a120 b15 b32 c3 c6"
+
+// Draws records with three of the given runs each. Field 0 takes any but the last two, field 1 any
+// but the first and the last, and field 2 any but the first two. Any other fields are absent.
+pub fn draw_runs(edit rng: random.Rng, field_count: Size, count: Size, runs: Str) -> List<Record> {
+  choices = runs.words().list()
+  lines = List.filled_by(count, _ => {
+    List.filled_by(3, field => choices[field + rng.below(choices.size - 2)]).join(" ")
+  })
+
+  records_of_runs(field_count, lines.join("|"))
 }
 
 pub type FieldCount = Int where 1 <= it <= 70

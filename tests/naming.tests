@@ -1,7 +1,8 @@
 import bidbatch { Batch, BuildError }
 import random
 import ./helpers {
-  FieldCount, Record, RecordCount, builder_of, pad, record_of, records_of_runs, similar_records,
+  FieldCount, Record, RecordCount, borderline_runs, builder_of, draw_runs, pad, record_of,
+  records_of_runs, similar_records,
 }
 import ./rules { Encoded, checked_encode }
 
@@ -218,21 +219,36 @@ test "a name that's dropped after sharing falls back leaves its place to the nex
   expect on.bytes.size == 348 and on.sources == [1, 2]
 }
 
-// Records 0 to 7 are from eight sites, whose templates always pay. Record 8 + n is a bridge, with
-// one value each from sites 2n and 2n + 1. Records 12 and 13 are like no others.
+// A site's template always pays. A bridge has one value each from two sites, and a loner is like no
+// other record.
+type Role = site | bridge(Int, Int) | loner
+
+// The records that the next test names, by number.
+const roles: List<Role> = List.filled(8, Role.site)
+  + [:bridge(0, 1), :bridge(2, 3), :bridge(4, 5), :bridge(6, 7), :loner, :loner]
+
+// Returns a record for each role, and then nine more copies of each site's.
 fn bridged_sites() -> List<Record> {
-  value_sites = List.filled_by(8, site => [site; 6])
-    + List.filled_by(4, n => [2 * n, 2 * n + 1, 8 + n, 8 + n, 8 + n, 8 + n])
-    + List.filled_by(2, n => [12 + n; 6])
-    + List.filled_by(72, i => [i % 8; 6])
-  value_sites.map(sites => {
-    List.filled_by(6, field => some(pad(10 * sites[field] + field, 'v', 30).into_bytes()))
+  firsts: List<Record> = List.filled_by(roles.size, record => {
+    owners = match roles[record] {
+      :bridge(left, right) => [left, right, record, record, record, record]
+      :site | :loner => [record; 6]
+    }
+
+    List.filled_by(6, field => some(pad(10 * owners[field] + field, 'v', 30).into_bytes()))
   })
+
+  site_count = roles.count(role => role is :site)
+  firsts + List.filled_by(9 * site_count, i => firsts[i % site_count])
 }
 
-// A bridge is worth a place until both its sites have one.
+// Says whether a record is worth a place beside the given templates.
 fn is_useful(record: Int, places: [Int]) -> Bool {
-  record < 8 or (record < 12 and not (places.has(2 * record - 16) and places.has(2 * record - 15)))
+  match roles[record] {
+    :site => true
+    :bridge(left, right) => not (places.has(left) and places.has(right))
+    :loner => false
+  }
 }
 
 test "names get the places in order, however many are dropped, and none is left empty" {
@@ -241,7 +257,7 @@ test "names get the places in order, however many are dropped, and none is left 
   for seed in 0..150 {
     var rng = random.new(seed), places = List<Int>()
     max_templates = 1 + rng.below(8)
-    named = List.filled_by(rng.below(30), _ => rng.below(14))
+    named = List.filled_by(rng.below(30), _ => rng.below(roles.size))
     for name in Set.of(named) {
       if places.size < max_templates and is_useful(name, places) { places.push(name) }
       places = places.filter(record => is_useful(record, places))
@@ -267,13 +283,9 @@ test "small batches of a few values keep every rule, whichever records are named
   (field_count, share_values) = (each(3, 24), each(false, true))
   for seed in 0..400 {
     var rng = random.new(seed)
-    runs = ["a8", "a120", "b15", "b32", "c3", "c6"]
-    lines = List.filled_by(2 + rng.below(14), _ => {
-      List.filled_by(3, field => runs[field + rng.below(4)]).join(" ")
-    })
-
-    named = List.filled_by(1 + rng.below(8), _ => rng.below(lines.size))
-    records = records_of_runs(field_count, lines.join("|"))
+    count = 2 + rng.below(14)
+    records = draw_runs(edit rng, field_count, count, borderline_runs)
+    named = List.filled_by(1 + rng.below(8), _ => rng.below(count))
     _ = encode_naming(records, named, u8(1 + rng.below(5)), share_values)
   }
 }

@@ -1,7 +1,8 @@
 import bidbatch { Batch }
 import random
 import ./helpers {
-  FieldCount, Record, RecordCount, builder_of, pad, record_of, records_of_runs, similar_records,
+  FieldCount, Record, RecordCount, borderline_runs, builder_of, draw_runs, pad, record_of,
+  records_of_runs, similar_records,
 }
 import ./rules { checked_encode }
 
@@ -150,17 +151,13 @@ test "sharing doesn't lead the search to a larger batch" {
   expect (off.size, on.size) == sizes
 }
 
-// These sizes are near the line, so one record's move often changes what others share.
 test "small batches of a few values keep every rule of sharing" {
   (field_count, max_templates) = each((3, 1), (3, 16), (12, 2), (24, 16))
   for seed in 0..400 {
     var rng = random.new(seed)
-    runs = ["a8", "a120", "b15", "b32", "c3", "c6"]
-    lines = List.filled_by(2 + rng.below(14), _ => {
-      List.filled_by(3, field => runs[field + rng.below(4)]).join(" ")
-    })
-
-    _ = encode_both(field_count, records_of_runs(field_count, lines.join("|")), u8(max_templates))
+    count = 2 + rng.below(14)
+    records = draw_runs(edit rng, field_count, count, borderline_runs)
+    _ = encode_both(field_count, records, u8(max_templates))
   }
 }
 

@@ -1,7 +1,8 @@
 import bidbatch { Batch }
 import random
 import ./helpers {
-  FieldCount, Record, RecordCount, builder_of, record_of, records_of_runs, similar_records,
+  FieldCount, Record, RecordCount, builder_of, draw_runs, record_of, records_of_runs,
+  similar_records,
 }
 import ./rules { checked_encode }
 
@@ -86,12 +87,9 @@ test "small batches of a few values keep every rule" {
   field_count = each(3, 24)
   for seed in 0..500 {
     var rng = random.new(seed)
-    runs = ["a8", "a50", "b15", "b30", "c3", "c50"]
-    lines = List.filled_by(4 + rng.below(10), _ => {
-      List.filled_by(3, field => runs[field + rng.below(3)]).join(" ")
-    })
-
-    _ = checked_encode(field_count, records_of_runs(field_count, lines.join("|")))
+    count = 4 + rng.below(10)
+    records = draw_runs(edit rng, field_count, count, "a8 a50 b15 b30 c3 c50")
+    _ = checked_encode(field_count, records)
   }
 }
 
