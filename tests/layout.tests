@@ -14,8 +14,9 @@ fn number(bytes: [u8], at: Int, width: Int) -> Int {
 pub fn expect_layout(
   bytes: [u8],
   records: [Record],
-  share_values: Bool = false,
-) -> ignorable List<Record> {
+  share_values: Bool,
+  unused_templates: Size,
+) -> List<Record> {
   (table_count, field_count, template_count) =
     (number(bytes, 12, 4), number(bytes, 16, 2), Int(bytes[18]))
   expect number(bytes, 4, 4) == bytes.size and number(bytes, 8, 4) == records.size
@@ -56,7 +57,8 @@ pub fn expect_layout(
   }
 
   expect rows.at == bytes.size and rows.used_tables.size == table_count
-  for template in 1..=template_count { expect choices.has(template) }
+  templates = List.filled_by(template_count, index => index + 1)
+  expect templates.count(template => not choices.has(template)) == unused_templates
   shared = shared_values(records, bases, choices, share_values)
   expect Set.of(rows.shared.values()) == shared and shared.size == shared_count
   expect bytes.size == batch_size(records, bases, choices, share_values)

@@ -146,21 +146,45 @@ test "a name gets its template although other records would lose by it" {
   expect sources.has(0) and bytes.size <= 24_543
 }
 
-// Site b saves less than its tables cost, so it only pays once another site has paid for them.
-test "a name that didn't pay isn't tried again where it's repeated" {
-  records = List.filled_by(43, id => {
+// The sites start at records 0, 20 and 23. The second saves less than its tables cost, so it only
+// pays once another site has paid for them.
+fn small_site_between_two() -> List<Record> {
+  List.filled_by(43, id => {
     letter = if id < 20 { "a" } else if id < 23 { "b" } else { "c" }
     record_of("{id},{letter.repeat(30)}" + ",-".repeat(98))
   })
+}
 
+test "a name that didn't pay isn't tried again where it's repeated" {
+  records = small_site_between_two()
   expect encode_naming(records, [0, 20, 23], 2).sources == [0, 20]
   expect encode_naming(records, [20, 0, 20, 23], 2).sources == [0, 23]
+}
+
+test "the search may still pick a name that didn't pay at its turn" {
+  two = encode_naming(small_site_between_two(), [20, 0], 2)
+  expect two.bytes.size == 1008 and two.sources == [0, 23]
+  three = encode_naming(small_site_between_two(), [20, 0], 3)
+  expect three.bytes.size == 989 and three.sources == [0, 23, 20]
 }
 
 test "with sharing on, a name has to beat sharing alone to take a place" {
   records = records_of_runs(8, "a100 | a100" + " | b4 c4 d4".repeat(4))
   expect encode_naming(records, [0, 2], 1).sources == [0]
   expect encode_naming(records, [0, 2], 1, share_values: true).sources == [2]
+}
+
+// The template has the 14th copy of v5, which gets it shared. That takes the last record's values
+// under 128 bytes, and so saves a byte in each of its 213 slots.
+test "with sharing on, a template that no record uses stays if it pays" {
+  last = "-" + ",vvvvv".repeat(12) + "," + "x".repeat(68) + ",".repeat(200) + ",-".repeat(41)
+  records = records_of_runs(255, "v5 | w1") + [record_of(last)]
+  bytes = checked_encode(255, records, 1, share_values: true, named: [0], unused_templates: 1).bytes
+  batch = Batch.open(bytes)
+  expect bytes.size == 922 and batch.template_count == 1 and batch.shared_value_count == 1
+
+  plain = encode_naming(records, [0], 0, share_values: true).bytes
+  expect plain.size == 1121 and Batch.open(plain).shared_value_count == 0
 }
 
 // Counting sharing, the search ends at 244 bytes.

@@ -7,20 +7,22 @@ import ./layout { expect_layout }
 // A batch, and the first record that's equal to each of its templates.
 pub data Encoded { bytes: List<u8>, sources: List<Int> }
 
-// Encodes records, and checks every rule.
+// Encodes records, and checks every rule. Each template has to have a user, unless the test says
+// exactly how many don't.
 pub fn checked_encode(
   field_count: Size,
   records: [Record],
   max_templates: u8 = 16,
   share_values: Bool = false,
   named: [Int] = [],
+  unused_templates: Size = 0,
 ) -> Encoded {
   builder = builder_of(field_count, records)
   bytes = builder.encode(max_templates, share_values, named)
   batch = Batch.open(bytes)
   expect read_all(bytes) == records
 
-  templates = expect_layout(bytes, records, share_values)
+  templates = expect_layout(bytes, records, share_values, unused_templates)
   expect templates.size == batch.template_count and templates.size <= max_templates
 
   // Templates never cost space.

@@ -82,6 +82,17 @@ test "a template that breaks even among others is dropped" {
   expect checked_encode(field_count, records_of_runs(field_count, text)).bytes.size == size
 }
 
+// With a limit of 3, the search fills the places and one of its templates is then dropped.
+test "a place that one of the search's own templates leaves isn't filled again" {
+  records = records_of_runs(
+    2,
+    "b30 b30 | b15 b15 | a50 b30 | a8 a50 | b15 c3 | a50 b30 | b30 a50 | b30 b30",
+  )
+  (max_templates, size, template_count) = each((4, 405, 3), (3, 410, 2))
+  bytes = checked_encode(2, records, u8(max_templates)).bytes
+  expect bytes.size == size and Batch.open(bytes).template_count == template_count
+}
+
 // With so few values, templates overlap, and often only just pay for themselves.
 test "small batches of a few values keep every rule" {
   field_count = each(3, 24)
