@@ -20,6 +20,7 @@ pub type Builder { records: Records }
 
 pub spec fn Builder.field_count(self) -> Int { @records.field_count }
 pub spec fn Builder.record_count(self) -> Int { @records.count }
+pub spec fn Builder.has_records(self, numbers: [Int]) -> Bool { @records.has_records(numbers) }
 
 // What was supplied for a field of a record.
 pub spec fn Builder.value(self, record: Int, field: Int) -> [u8]? { @records.value(record, field) }
@@ -53,8 +54,8 @@ pub fn Builder.add(edit self, values: [[u8]?]) fails BuildError {
 // Returns the records so far as a batch, which `Batch.open` reads. The same records and options
 // always give the same bytes. Each template that's tried costs about one pass over the records.
 //
-// With `share_values`, a value that several places would store is kept once. That takes a few times
-// as long, and bidders need a release that can read it.
+// With `share_values`, a value that would be stored several times is kept once. That takes a few
+// times as long, and bidders need a release that can read it.
 //
 // `templates_from` names records, counted from 0, to try as templates before the search does. Each
 // in turn takes a place if it makes the batch smaller, until `max_templates` of them have. If one
@@ -65,8 +66,6 @@ pub fn Builder.encode(
   share_values: Bool = false,
   templates_from: [Int] = [],
 ) -> List<u8> fails BuildError {
-  spec names_exist = every record in templates_from { 0 <= record < @record_count() }
-
   claim terminates
   claim if succeeds { writer.holds(result, @records) }
   claim if succeeds {
@@ -89,18 +88,22 @@ pub fn Builder.encode(
   }
 
   claim if succeeds and max_templates == 0 { result.size == @plain_size(share_values) }
-  claim if names_exist and @plain_size(share_values) < 1 << 31 { succeeds }
+  claim if @has_records(templates_from) and @plain_size(share_values) < 1 << 31 { succeeds }
 
   // Nor does sharing, and it does nothing unless it's asked for.
   claim if succeeds { result.size <= @size_when_off(max_templates, templates_from) }
-  claim if names_exist and @size_when_off(max_templates, templates_from) < 1 << 31 { succeeds }
+  claim if @has_records(templates_from)
+      and @size_when_off(max_templates, templates_from) < 1 << 31 {
+    succeeds
+  }
+
   claim if succeeds and not share_values {
     result.size == @size_when_off(max_templates, templates_from)
       and layout.shared_value_count(result) == 0
   }
 
   // The first number that isn't a record is refused, wherever it is, and no other is.
-  claim if not names_exist { fails :no_such_record(_) }
+  claim if not @has_records(templates_from) { fails :no_such_record(_) }
   claim if fails :no_such_record(number) {
     templates_from.first_where(record => record < 0 or record >= @record_count()) == number
   }
@@ -116,14 +119,14 @@ pub fn Builder.encode(
 
 // The size of the batch with no templates, for claims.
 fn Builder.plain_size(self, share_values: Bool) -> Size {
-  claim result <= plan.unshared_size(@records)
+  claim result <= plan.size_with_own_tables(@records)
 
   choose.plain(@records, share_values).plan.size
 }
 
 // The size of the batch with sharing off, for claims.
 fn Builder.size_when_off(self, max_templates: u8, named: [Int]) -> Size {
-  proved require @records.has_all(named)
+  proved require @records.has_records(named)
 
-  choose.search(@records, max_templates, false, named).plan.size
+  choose.choose_templates(@records, max_templates, false, named).plan.size
 }

@@ -49,14 +49,10 @@ pub proof fn templates_stay_within_limit(
   }
 }
 
-spec fn are_records(builder: Builder, named: [Int]) -> Bool {
-  every record in named { 0 <= record < builder.record_count() }
-}
-
 // Allowing templates never makes a batch too large to encode, and it's at least a byte smaller for
 // each one that it has, named or not.
 pub proof fn templates_never_cost_space(builder: Builder, max_templates: u8, named: [Int]) {
-  claim if are_records(builder, named) and builder.encode(0) returns _ {
+  claim if builder.has_records(named) and builder.encode(0) returns _ {
     not (builder.encode(max_templates, false, named) fails _)
   }
 
@@ -69,7 +65,7 @@ pub proof fn templates_never_cost_space(builder: Builder, max_templates: u8, nam
 
 // With sharing on, a batch that has templates is still smaller than one that isn't allowed any.
 pub proof fn templates_pay_with_sharing(builder: Builder, max_templates: u8, named: [Int]) {
-  claim if are_records(builder, named) and builder.encode(0, true) returns _ {
+  claim if builder.has_records(named) and builder.encode(0, true) returns _ {
     not (builder.encode(max_templates, true, named) fails _)
   }
 

@@ -3,7 +3,7 @@
 import random
 import ./candidates
 import ./heirs
-import ./plan { Plan, has_grown, unshared_size }
+import ./plan { Plan, has_grown, size_with_own_tables }
 import ./records { Records }
 import ./tables { Tables }
 
@@ -11,10 +11,10 @@ import ./tables { Tables }
 const max_misses = 4
 
 pub fn best_plan(records: Records, max_templates: u8, share_values: Bool, named: [Int]) -> Plan {
-  spec size_when_off = search(records, max_templates, false, named).plan.size
+  spec size_when_off = choose_templates(records, max_templates, false, named).plan.size
   spec size_with_none = plain(records, share_values).plan.size
 
-  proved require records.has_all(named)
+  proved require records.has_records(named)
   claim result.is_for(records) and result.sharing.is_on == share_values
   claim result.templates.size <= max_templates
   claim if share_values { result.size <= size_when_off } else { result.size == size_when_off }
@@ -22,16 +22,16 @@ pub fn best_plan(records: Records, max_templates: u8, share_values: Bool, named:
   claim result.size <= size_with_none - min(result.templates.size, 1)
   claim if max_templates == 0 { result.size == size_with_none }
 
-  var unshared = search(records, max_templates, false, named)
-  if not share_values { return take unshared.plan }
+  var off = choose_templates(records, max_templates, false, named)
+  if not share_values { return take off.plan }
 
-  var found = search(records, max_templates, true, named)
-  if found.plan.size <= unshared.plan.size { return take found.plan }
+  var on = choose_templates(records, max_templates, true, named)
+  if on.plan.size <= off.plan.size { return take on.plan }
 
   // The search is greedy, so counting sharing can lead it to a larger batch. Sharing among the
   // templates that were found without it can't.
-  start = unshared.plan.with_sharing(records, unshared.tables)
-  drop_and_refill(records, edit unshared.tables, start, max_templates, edit unshared.names)
+  start = off.plan.with_sharing(records, off.tables)
+  drop_and_refill(records, edit off.tables, start, max_templates, edit off.names)
 }
 
 // A plan, what numbered its tables, and how far it got through the names.
@@ -53,7 +53,8 @@ fn Names.count_in(self, plan: Plan) -> Size {
 // Returns the plan with no templates.
 pub fn plain(records: Records, share_values: Bool) -> Found {
   claim result.plan.is_from(records, result.tables) and result.plan.templates.size == 0
-  claim result.plan.sharing.is_on == share_values and result.plan.size <= unshared_size(records)
+  claim result.plan.sharing.is_on == share_values
+    and result.plan.size <= size_with_own_tables(records)
 
   var tables = Tables.new(records.field_count)
   var plan = Plan.plain(records, edit tables)
@@ -61,10 +62,15 @@ pub fn plain(records: Records, share_values: Bool) -> Found {
   Found { plan, tables, names: Names { sources: Set() } }
 }
 
-pub fn search(records: Records, max_templates: u8, share_values: Bool, named: [Int]) -> Found {
+pub fn choose_templates(
+  records: Records,
+  max_templates: u8,
+  share_values: Bool,
+  named: [Int],
+) -> Found {
   spec size_with_none = plain(records, share_values).plan.size
 
-  proved require records.has_all(named)
+  proved require records.has_records(named)
   claim result.plan.is_from(records, result.tables) and result.plan.sharing.is_on == share_values
   claim result.plan.templates.size <= max_templates and result.names.are_in(records)
   claim result.plan.size <= size_with_none - result.plan.templates.size
@@ -129,7 +135,7 @@ fn fill_places(
   claim improves_on(result, old start, max_templates) and names.are_in(records)
 
   plan = add_named_templates(records, edit tables, start, max_templates, edit names)
-  add_templates(records, edit tables, plan, max_templates)
+  search(records, edit tables, plan, max_templates)
 }
 
 // Tries each waiting name once, in order, until the places are full. Like any other template, one
@@ -189,12 +195,7 @@ fn most_displaced(before: Plan, after: Plan) -> u8? {
 }
 
 // Adds templates one at a time, and keeps each only if the whole batch gets smaller.
-pub fn add_templates(
-  records: Records,
-  edit tables: Tables,
-  take start: Plan,
-  max_templates: u8,
-) -> Plan {
+pub fn search(records: Records, edit tables: Tables, take start: Plan, max_templates: u8) -> Plan {
   spec added = result.templates.size - old start.templates.size
 
   proved require start.is_from(records, tables)

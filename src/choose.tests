@@ -79,7 +79,7 @@ test "sampling comes within 10% of trying every record" {
 
   var tables = Tables.new(held.field_count)
   var plan = Plan.plain(held, edit tables)
-  plan = add_templates(held, edit tables, plan, 16)
+  plan = search(held, edit tables, plan, 16)
   expect plan.size * 100 <= size_by_trying_all(held, 16) * 110
 }
 

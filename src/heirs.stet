@@ -57,8 +57,8 @@ fn fits_in(
     counted = considered.count()
     table = considered.id_for(records.cells_of(record), base)
     if table < counted { continue }
-    is_shared = tables.find(considered, table) is some(known) and other_users[known] > 0
-    if not is_shared { cost += format.table_size(records.field_count) }
+    is_in_use = tables.find(considered, table) is some(known) and other_users[known] > 0
+    if not is_in_use { cost += format.table_size(records.field_count) }
   }
 
   cost <= budget

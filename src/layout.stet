@@ -216,7 +216,7 @@ pub spec fn row_span(bytes: [u8], entry: Int, field: Int) -> (Int, Int)? {
   )
 }
 
-// Two fields have equal values of 32 bytes or more, which are at different places in the batch.
+// Two fields have equal values of 32 bytes or more, which are at different offsets in the batch.
 pub spec fn is_stored_twice(
   bytes: [u8],
   row_a: Int,

@@ -48,7 +48,9 @@ pub spec fn Row.fits(
 }
 
 pub spec fn inherited_cells(records: Records, templates: [Template], template: Int) -> [Cell] {
-  records.row(if 1 <= template <= templates.size { templates[template - 1].source } else { -1 })
+  records.cells_at(
+    if 1 <= template <= templates.size { templates[template - 1].source } else { -1 }
+  )
 }
 
 pub spec fn Placement.fits(
@@ -63,7 +65,7 @@ pub spec fn Placement.fits(
     and @row.fits(
       field_sets,
       sharing,
-      records.row(record),
+      records.cells_at(record),
       inherited_cells(records, templates, @template),
     )
 }
@@ -76,7 +78,12 @@ pub spec fn templates_fit(
 ) -> Bool {
   templates.size <= 255 and every template in templates {
     template.source < records.count
-      and template.row.fits(field_sets, sharing, records.row(template.source), records.row(-1))
+      and template.row.fits(
+        field_sets,
+        sharing,
+        records.cells_at(template.source),
+        records.cells_at(-1),
+      )
   }
 }
 
@@ -98,12 +105,19 @@ pub spec fn template_rows(records: Records, templates: [Template]) -> List<List<
 
   claim result.size == templates.size
   claim every index in 0..templates.size {
-    result[index]
-      == stored_cells(records.row(templates[index].source), records.row(-1), records.field_count)
+    result[index] == stored_cells(
+      records.cells_at(templates[index].source),
+      records.cells_at(-1),
+      records.field_count,
+    )
   }
 
   templates.map(
-    template => stored_cells(records.row(template.source), records.row(-1), records.field_count)
+    template => stored_cells(
+      records.cells_at(template.source),
+      records.cells_at(-1),
+      records.field_count,
+    )
   )
 }
 
@@ -114,7 +128,7 @@ pub spec fn record_row(
   template: Int,
 ) -> List<Cell> {
   stored_cells(
-    records.row(record),
+    records.cells_at(record),
     inherited_cells(records, templates, template),
     records.field_count,
   )
@@ -185,17 +199,17 @@ pub spec fn has_grown(before: Tables, after: Tables) -> Bool {
 }
 
 // What the records would take if each was stored whole, and had a table of its own.
-pub spec fn unshared_size(records: Records) -> Int {
+pub spec fn size_with_own_tables(records: Records) -> Int {
   19
     + records.count * (10 + layout.table_size(records.field_count))
     + range_list(0, records.count)
-      .sum(record => stored_size(records.row(record), records.row(-1), Sharing.off()))
+      .sum(record => stored_size(records.cells_at(record), records.cells_at(-1), Sharing.off()))
 }
 
 // Returns the plan with no templates, and with sharing off.
 pub fn Plan.plain(records: Records, edit tables: Tables) -> Plan {
   claim result.is_from(records, tables) and result.templates.is_empty()
-  claim result.size <= unshared_size(records) and not result.sharing.is_on
+  claim result.size <= size_with_own_tables(records) and not result.sharing.is_on
 
   sharing = Sharing.off()
   var placements = List<Placement>()
@@ -204,7 +218,7 @@ pub fn Plan.plain(records: Records, edit tables: Tables) -> Plan {
     invariant placements.size == record
       and placements_fit(records, tables.field_sets, sharing, [], placements)
     invariant placements.sum(placement => placement.row.size) == range_list(0, record)
-      .sum(each => stored_size(records.row(each), records.row(-1), Sharing.off()))
+      .sum(each => stored_size(records.cells_at(each), records.cells_at(-1), Sharing.off()))
 
     placements.push(place(records, edit tables, sharing, [], record, 0))
   }
@@ -291,7 +305,7 @@ fn Plan.possible_moves(
 ) -> List<(Size, Row)> {
   proved require @placements.size == records.count
   claim every (record, row) in result {
-    row.fits(tables.field_sets, @sharing, records.row(record), base)
+    row.fits(tables.field_sets, @sharing, records.cells_at(record), base)
   }
 
   claim has_grown(old tables, tables)

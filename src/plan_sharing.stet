@@ -88,7 +88,14 @@ fn Plan.revised(
   } by {
     if not is_stale[record] {
       base = inherited_cells(records, templates, placements[record].template)
-      counting.size_stays(records, records.row(record), base, sharing, @sharing, is_in_other_rows)
+      counting.size_stays(
+        records,
+        records.cells_at(record),
+        base,
+        sharing,
+        @sharing,
+        is_in_other_rows,
+      )
     }
   }
 
@@ -101,7 +108,7 @@ fn source_of(templates: [Template], template: u8) -> Size? {
   if template == 0 { none } else { templates[template - 1].source }
 }
 
-// Adds `change` to a value's uses for each place where a template or a marked record stores it.
+// Adds `change` to a value's uses for each copy that a template or a marked record stores.
 fn count_uses(
   records: Records,
   templates: [Template],

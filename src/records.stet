@@ -103,12 +103,13 @@ pub spec fn Records.value_of(self, cell: Cell) -> [u8]? {
   if cell == absent { none } else { some(@bytes_of(cell)) }
 }
 
-pub spec fn Records.has_all(self, numbers: [Int]) -> Bool {
+// Every number is a record's.
+pub spec fn Records.has_records(self, numbers: [Int]) -> Bool {
   every record in numbers { 0 <= record < @count }
 }
 
 // The cells of a record, for claims. Any other number gives the blank record's.
-pub spec fn Records.row(self, record: Int) -> [Cell] {
+pub spec fn Records.cells_at(self, record: Int) -> [Cell] {
   opaque
 
   claim result.size == @field_count
@@ -123,7 +124,7 @@ pub spec fn Records.row(self, record: Int) -> [Cell] {
 
 // What was supplied for a field of a record.
 pub spec fn Records.value(self, record: Int, field: Int) -> [u8]? {
-  if 0 <= field < @field_count { @value_of(@row(record)[field]) } else { none }
+  if 0 <= field < @field_count { @value_of(@cells_at(record)[field]) } else { none }
 }
 
 // Comparing cells is the same as comparing their values.
@@ -205,7 +206,7 @@ inline fn to_cell(value: [u8], edit long_values: LongValues) -> Cell {
 }
 
 pub fn Records.cells_of(self, record: Size) -> [Cell] {
-  claim if record < @count { result == @row(record) }
+  claim if record < @count { result == @cells_at(record) }
 
   start = (record + 1) * @field_count
   @cells[start..start + @field_count]
@@ -213,7 +214,7 @@ pub fn Records.cells_of(self, record: Size) -> [Cell] {
 
 // Returns what a row with no template is compared with: a record whose fields are all absent.
 pub fn Records.blank(self) -> [Cell] {
-  claim result == @row(-1)
+  claim result == @cells_at(-1)
 
   @cells[..@field_count]
 }

@@ -53,9 +53,9 @@ pub inline fn row_size(cells: [Cell], base: [Cell], sharing: Sharing) -> Size {
   claim result == stored_size(cells, base, sharing)
 
   if not sharing.is_on {
-    unshared_row_size(cells, base)
+    row_size_when_off(cells, base)
   } else {
-    shared_row_size(cells, base, sharing)
+    row_size_when_on(cells, base, sharing)
   }
 }
 
@@ -68,8 +68,8 @@ pub inline fn row_size_under(limit: Int, cells: [Cell], base: [Cell], sharing: S
   if size < limit { size } else { none }
 }
 
-// With nothing to look up, this is several times as fast.
-simd fn unshared_row_size(cells: [Cell], base: [Cell]) -> Size {
+// With sharing off there's nothing to look up, so this is several times as fast.
+simd fn row_size_when_off(cells: [Cell], base: [Cell]) -> Size {
   require cells.size == base.size, cells.size <= u16.max_value()
   claim result == stored_size(cells, base, Sharing.off())
 
@@ -86,7 +86,7 @@ simd fn unshared_row_size(cells: [Cell], base: [Cell]) -> Size {
   format.row_size(u16(slot_count), value_bytes)
 }
 
-fn shared_row_size(cells: [Cell], base: [Cell], sharing: Sharing) -> Size {
+fn row_size_when_on(cells: [Cell], base: [Cell], sharing: Sharing) -> Size {
   require cells.size == base.size, cells.size <= u16.max_value()
   claim result == stored_size(cells, base, sharing)
 
@@ -106,7 +106,7 @@ fn shared_row_size(cells: [Cell], base: [Cell], sharing: Sharing) -> Size {
 // Returns a row's size with sharing off. With it on, this is the least that the row could take, if
 // every long value was shared. That needs no lookups, so it's as quick as with sharing off.
 pub inline fn least_row_size(cells: [Cell], base: [Cell], sharing: Sharing) -> Size {
-  if sharing.is_on { all_shared_row_size(cells, base) } else { unshared_row_size(cells, base) }
+  if sharing.is_on { all_shared_row_size(cells, base) } else { row_size_when_off(cells, base) }
 }
 
 simd fn all_shared_row_size(cells: [Cell], base: [Cell]) -> Size {
@@ -122,7 +122,7 @@ simd fn all_shared_row_size(cells: [Cell], base: [Cell]) -> Size {
   format.row_size(u16(slot_count), value_bytes)
 }
 
-// Adds `change` to a value's uses for each place where a row stores it.
+// Adds `change` to a value's uses for each copy that a row stores.
 pub fn count_row(cells: [Cell], base: [Cell], change: Int, edit uses: List<Int>) {
   require cells.size == base.size
   proved require change is 1 | -1

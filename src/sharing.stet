@@ -5,7 +5,7 @@ import ./records { Cell, Records, long_number, value_size }
 
 pub type Sharing {
   pub readonly is_on: Bool,
-  pub readonly uses: List<Int>,     // How many places store each value, by long_number.
+  pub readonly uses: List<Int>,     // How many times the rows store each value, by long_number.
   pub readonly values: List<Cell>,  // The ones that are shared.
   pub readonly size: Size,          // Of those values, each with its size before it.
   is_shared: List<Bool>,            // By long_number.

@@ -74,12 +74,12 @@ pub proof fn size_stays(
   claim stored_size(cells, base, a) == stored_size(cells, base, b)
 
   prove every index, cell in row { a.has(cell) == b.has(cell) } by {
-    places_are_counted(row, index, index, long_number(cell))
+    copies_are_counted(row, index, index, long_number(cell))
     prove records.knows(cell)
   }
 }
 
-// A value of 32 bytes or more that's in two places is shared.
+// A value of 32 bytes or more that would be stored twice is shared.
 pub proof fn long_value_is_shared(
   records: Records,
   rows: [List<Cell>],
@@ -101,7 +101,7 @@ pub proof fn long_value_is_shared(
   rows_are_counted(rows, a, b, number)
 }
 
-proof fn places_are_counted(row: [Cell], i: Int, j: Int, number: Int) {
+proof fn copies_are_counted(row: [Cell], i: Int, j: Int, number: Int) {
   require 0 <= i < row.size, 0 <= j < row.size, long_number(row[i]) == number, row[j] == row[i]
   claim uses_in(row, number) >= 1 + Int(i != j)
 }
@@ -176,16 +176,16 @@ proof fn each_row_saves(records: Records, rows: [List<Cell>], values: [Cell], va
 
   row = rows.last() else return
   each_row_saves(records, rows[..rows.size - 1], values, value)
-  each_place_saves(records, row, values, value)
+  each_copy_saves(records, row, values, value)
 }
 
-proof fn each_place_saves(records: Records, row: [Cell], values: [Cell], value: Cell) {
+proof fn each_copy_saves(records: Records, row: [Cell], values: [Cell], value: Cell) {
   require every cell in row { records.knows(cell) }
   require records.knows(value), long_number(value) > 0, not values.has(value)
   claim saving(row, values + [value])
     == saving(row, values) + uses_in(row, long_number(value)) * (value_size(value) - 4)
 
   cell = row.last() else return
-  each_place_saves(records, row[..row.size - 1], values, value)
+  each_copy_saves(records, row[..row.size - 1], values, value)
   numbers_stand_for_cells(records, cell, value)
 }

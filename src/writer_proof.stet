@@ -36,7 +36,11 @@ spec fn base_at(records: Records, plan: Plan, row: Int) -> [Cell] {
 spec fn stored_at(records: Records, plan: Plan, row: Int) -> [Cell] {
   require 0 <= row < row_count(plan)
 
-  stored_cells(records.row(source_at(plan, row)), base_at(records, plan, row), records.field_count)
+  stored_cells(
+    records.cells_at(source_at(plan, row)),
+    base_at(records, plan, row),
+    records.field_count,
+  )
 }
 
 spec fn entry_at(plan: Plan, row: Int) -> Int {
@@ -312,7 +316,7 @@ proof fn header_is_finished(writer: Writer, records: Records, plan: Plan) {
 proof fn row_reads_back(writer: Writer, records: Records, plan: Plan, row: Int, field: Int) {
   spec bytes = writer.output
   spec entry = entry_at(plan, row)
-  spec cells = records.row(source_at(plan, row))
+  spec cells = records.cells_at(source_at(plan, row))
   spec base = base_at(records, plan, row)
 
   require writer.is_finished(records, plan),
@@ -386,7 +390,7 @@ proof fn field_reads_back(writer: Writer, records: Records, plan: Plan, record: 
   if template > 0 { row_reads_back(writer, records, plan, template - 1, field) }
   base = base_at(records, plan, row)
   prove layout.inherited(bytes, record, field) == records.value_of(base[field])
-  cells_stand_for_values(records, records.row(record)[field], base[field])
+  cells_stand_for_values(records, records.cells_at(record)[field], base[field])
 }
 
 proof fn table_is_shared(writer: Writer, records: Records, plan: Plan, a: Int, b: Int) {
@@ -398,8 +402,8 @@ proof fn table_is_shared(writer: Writer, records: Records, plan: Plan, a: Int, b
   (row_a, row_b) = (plan.templates.size + a, plan.templates.size + b)
   row_is_planned(records, plan, row_a)
   row_is_planned(records, plan, row_b)
-  fields_a = differences(records.row(a), base_at(records, plan, row_a))
-  fields_b = differences(records.row(b), base_at(records, plan, row_b))
+  fields_a = differences(records.cells_at(a), base_at(records, plan, row_a))
+  fields_b = differences(records.cells_at(b), base_at(records, plan, row_b))
   prove every field in 0..records.field_count { fields_a[field] == fields_b[field] } by {
     row_reads_back(writer, records, plan, row_a, field)
     row_reads_back(writer, records, plan, row_b, field)
@@ -464,8 +468,10 @@ proof fn value_is_stored_once(
   unfold layout.is_stored_twice(bytes, row_a, field_a, row_b, field_b)
   row_reads_back(writer, records, plan, row_a, field_a)
   row_reads_back(writer, records, plan, row_b, field_b)
-  (a, b) =
-    (records.row(source_at(plan, row_a))[field_a], records.row(source_at(plan, row_b))[field_b])
+  (a, b) = (
+    records.cells_at(source_at(plan, row_a))[field_a],
+    records.cells_at(source_at(plan, row_b))[field_b],
+  )
   cells_stand_for_values(records, a, b)
 
   // So one long cell is in two slots. But then it's shared, and both lead to the same bytes.

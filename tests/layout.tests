@@ -64,7 +64,7 @@ pub fn expect_layout(
   expect bytes.size == batch_size(records, bases, choices, share_values)
   expect_templates_pay(records, bases, choices, share_values)
 
-  long_copies = (rows.unshared + rows.shared.values()).filter(value => value.size >= 32)
+  long_copies = (rows.written_out + rows.shared.values()).filter(value => value.size >= 32)
   if share_values { expect Set.of(long_copies).size == long_copies.size }
   copy bases[1..]
 }
@@ -75,7 +75,7 @@ type Rows {
   at: Int,
   used_tables: Set<Int> = Set(),
   shared: Map<Int, List<u8>> = Map(),  // By reference.
-  unshared: List<List<u8>> = [],       // Each value that's written out in a row.
+  written_out: List<List<u8>> = [],    // Each value that's written out in a row.
 }
 
 fn Rows.read_shared(edit self, count: Int) {
@@ -102,7 +102,7 @@ fn Rows.next(edit self, entry: Int, base: Record) -> Record {
     end = values + slot / 2
     if slot % 2 == 0 {
       record[field] = copy @bytes[@at..end]
-      @unshared.push(copy @bytes[@at..end])
+      @written_out.push(copy @bytes[@at..end])
     } else if end == @at {
       record[field] = none
     } else {

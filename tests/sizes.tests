@@ -4,8 +4,8 @@
 
 import ./helpers { Record }
 
-// The line that README.md draws: a value of s bytes in n places is shared if (n - 1) * s > 4 *
-// n + 8.
+// The line that README.md draws: a value of s bytes that would have n copies is shared if
+// (n - 1) * s > 4 * n + 8.
 pub fn shared_values(
   records: [Record],
   bases: [Record],
@@ -13,15 +13,15 @@ pub fn shared_values(
   is_on: Bool,
 ) -> Set<List<u8>> {
   if not is_on { return Set() }
-  var places = Map<List<u8>, Int>()
+  var copies = Map<List<u8>, Int>()
   for index, row in records + bases[1..] {
     for field in stored_fields(row, bases[if index < records.size { choices[index] } else { 0 }]) {
-      if row[field] is some(value) { places.increment(value) }
+      if row[field] is some(value) { copies.increment(value) }
     }
   }
 
-  places.retain((value, count) => (count - 1) * value.size > 4 * count + 8)
-  Set.of(places.keys())
+  copies.retain((value, count) => (count - 1) * value.size > 4 * count + 8)
+  Set.of(copies.keys())
 }
 
 pub fn batch_size(records: [Record], bases: [Record], choices: [Int], is_on: Bool) -> Int {

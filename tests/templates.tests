@@ -66,7 +66,7 @@ test "a template is dropped if larger rows would save a table" {
   expect Batch.open(checked_encode(22, records).bytes).template_count == 2
 }
 
-// In the first, its records each take their smallest row. In the second, they all go to one place.
+// In the first, its records each take their smallest row. In the second, they all go to one heir.
 test "a template that breaks even among others is dropped" {
   (field_count, size, text) = each(
     (6, 226, "c11 a4 | a19 a4 | c11 b17 | a19 c11 | b17 c11 | b17 c11"),
