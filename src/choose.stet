@@ -1,4 +1,6 @@
-// Decides which records become templates.
+// Decides which records become templates. The limit gives a number of places. The named records
+// have first call on those, and the search fills any that are left. Needless templates are then
+// dropped, and if a named one was, the places are filled again.
 
 import random
 import ./candidates
@@ -28,30 +30,17 @@ pub fn best_plan(records: Records, max_templates: u8, share_values: Bool, named:
   var on = choose_templates(records, max_templates, true, named)
   if on.plan.size <= off.plan.size { return take on.plan }
 
-  // The search is greedy, so counting sharing can lead it to a larger batch. Sharing among the
+  // Each choice is greedy, so counting sharing can lead to a larger batch. Sharing among the
   // templates that were found without it can't.
-  start = off.plan.with_sharing(records, off.tables)
-  drop_and_refill(records, edit off.tables, start, max_templates, edit off.names)
+  off.plan = off.plan.with_sharing(records, off.tables)
+  off.drop_and_refill()
+  take off.plan
 }
 
-// A plan, what numbered its tables, and how far it got through the names.
-pub data Found { plan: Plan, tables: Tables, names: Names }
+// A plan with no templates, and what numbered its tables.
+pub data Start { plan: Plan, tables: Tables }
 
-// The named records in order, without repeats, and how many of them have had their turn.
-pub data Names { sources: Set<Int>, tried: Size = 0 }
-
-spec fn Names.are_in(self, records: Records) -> Bool {
-  every source in @sources { 0 <= source < records.count }
-}
-
-fn Names.are_waiting(self) -> Bool { @tried < @sources.size }
-
-fn Names.count_in(self, plan: Plan) -> Size {
-  plan.templates.count(template => @sources.has(template.source))
-}
-
-// Returns the plan with no templates.
-pub fn plain(records: Records, share_values: Bool) -> Found {
+pub fn plain(records: Records, share_values: Bool) -> Start {
   claim result.plan.is_from(records, result.tables) and result.plan.templates.size == 0
   claim result.plan.sharing.is_on == share_values
     and result.plan.size <= size_with_own_tables(records)
@@ -59,7 +48,7 @@ pub fn plain(records: Records, share_values: Bool) -> Found {
   var tables = Tables.new(records.field_count)
   var plan = Plan.plain(records, edit tables)
   if share_values { plan = plan.with_sharing(records, tables) }
-  Found { plan, tables, names: Names { sources: Set() } }
+  Start { plan, tables }
 }
 
 pub fn choose_templates(
@@ -67,119 +56,143 @@ pub fn choose_templates(
   max_templates: u8,
   share_values: Bool,
   named: [Int],
-) -> Found {
+) -> Chooser {
   spec size_with_none = plain(records, share_values).plan.size
 
   proved require records.has_records(named)
-  claim result.plan.is_from(records, result.tables) and result.plan.sharing.is_on == share_values
-  claim result.plan.templates.size <= max_templates and result.names.are_in(records)
+  claim identical(result.records, records) and result.max_templates == max_templates
+  claim result.plan.sharing.is_on == share_values
   claim result.plan.size <= size_with_none - result.plan.templates.size
   claim if max_templates == 0 { result.plan.size == size_with_none }
 
-  start = plain(records, share_values)
-  var tables = take start.tables, names = Names { sources: Set.of(named) }
-  var plan = fill_places(records, edit tables, take start.plan, max_templates, edit names)
-  plan = drop_and_refill(records, edit tables, plan, max_templates, edit names)
-  Found { plan, tables, names }
+  Start { plan, tables } = plain(records, share_values)
+  var chooser = Chooser { records, max_templates, plan, tables, names: Set.of(named) }
+  chooser.fill_places()
+  chooser.drop_and_refill()
+  chooser
+}
+
+// The best plan so far, with all that's needed to improve it.
+pub type Chooser {
+  records: read Records,
+  max_templates: u8,
+  pub readonly plan: Plan,
+  tables: Tables,           // What numbered the plan's tables.
+  names: Set<Int> = Set(),  // The named records in order, without repeats.
+  names_tried: Size = 0,
+}
+  claim @plan.is_from(@records, @tables) and @plan.templates.size <= @max_templates
+  claim @records.has_records(@names.keys())
+  claim every method { @improves_on(old self) }
+
+// The job is the same. The plan is no larger than it was, and has saved at least a byte for each
+// template that it gained.
+spec fn Chooser.improves_on(self, before: Chooser) -> Bool {
+  gained = max(@plan.templates.size - before.plan.templates.size, 0)
+  identical(@records, before.records)
+    and @max_templates == before.max_templates
+    and @plan.sharing.is_on == before.plan.sharing.is_on
+    and @plan.size <= before.plan.size - gained
+    and (@max_templates > 0 or @plan.size == before.plan.size)
+}
+
+fn Chooser.has_free_place(self) -> Bool { @plan.templates.size < @max_templates }
+
+fn Chooser.has_waiting_name(self) -> Bool { @names_tried < @names.size }
+
+fn Chooser.named_template_count(self) -> Size {
+  @plan.templates.count(template => @names.has(template.source))
+}
+
+// Gives each waiting name its one turn, in order, until the places are full. The search gets any
+// that are left.
+fn Chooser.fill_places(edit self) {
+  while @has_free_place() and @has_waiting_name() {
+    invariant @improves_on(old self)
+    decreases @names.size - @names_tried
+
+    source = @names.key_at(@names_tried)
+    @names_tried += 1
+    before = @try_adding(source) else continue
+    if @has_waiting_name() and not @has_free_place() { @drop_if_displaced(before) }
+  }
+
+  @search()
+}
+
+// Tries the records that samples suggest, one at a time.
+fn Chooser.search(edit self) {
+  claim @plan.templates.size >= old @plan.templates.size
+  claim if @plan.templates.size == old @plan.templates.size { @plan.size == old @plan.size }
+
+  var rng = random.new(0)  // The seed is fixed so that the same records give the same bytes.
+  var rejected = List<Size>(), misses = 0
+  while @has_free_place() and misses < max_misses {
+    invariant @improves_on(old self)
+    decreases (@plan.size, max_misses - misses)
+
+    misses += 1
+    source = candidates.propose(@records, @tables, @plan, rejected, edit rng) else continue
+    if @try_adding(source) is none { rejected.push(source) } else { misses = 0 }
+  }
+}
+
+// Adds a template if that makes the whole batch smaller, and then returns the plan from before.
+fn Chooser.try_adding(edit self, source: Size) -> Plan? {
+  proved require source < @records.count, @has_free_place()
+  claim @plan.templates.size == old @plan.templates.size + Int(result is not none)
+  claim identical(result else @plan, old @plan)
+
+  trial = @plan.with_template(@records, edit @tables, source)
+  if trial.size < @plan.size { return replace(edit @plan, trial) }
+  @forget_trials()
+  none
 }
 
 // Drops the needless templates. If any were named, it fills the places again, which can make more
 // needless. Doing that for the search's own would save little, for up to several times the time.
-fn drop_and_refill(
-  records: Records,
-  edit tables: Tables,
-  take start: Plan,
-  max_templates: u8,
-  edit names: Names,
-) -> Plan {
-  proved require start.is_from(records, tables), names.are_in(records)
-  proved require start.templates.size <= max_templates
-  claim result.is_from(records, tables) and result.sharing.is_on == old start.sharing.is_on
-  claim improves_on(result, old start, max_templates) and names.are_in(records)
-
-  var plan = start
+fn Chooser.drop_and_refill(edit self) {
   loop {
-    // Each template that is added saves a byte, and no drop costs one.
-    invariant improves_on(plan, old start, max_templates)
-    decreases plan.size
+    invariant @improves_on(old self)
+    decreases @plan.size
 
-    named_count = names.count_in(plan)
-    plan = drop_needless_templates(records, edit tables, plan)
-    if names.count_in(plan) == named_count { return plan }
-    size = plan.size
-    plan = fill_places(records, edit tables, plan, max_templates, edit names)
-    if plan.size == size { return plan }
+    named_count = @named_template_count()
+    @drop_needless_templates()
+    if @named_template_count() == named_count { return }
+    size = @plan.size
+    @fill_places()
+    if @plan.size == size { return }
   }
 }
 
-// The plan is no larger than it was, and has saved at least a byte for each template that it
-// gained.
-spec fn improves_on(plan: Plan, start: Plan, max_templates: Int) -> Bool {
-  plan.templates.size <= max_templates
-    and plan.size <= start.size - max(plan.templates.size - start.templates.size, 0)
-    and (max_templates > 0 or plan.size == start.size)
-}
+// Later templates can take most of an earlier one's records. This drops each template that the
+// batch is no larger without. A drop changes which tables exist, which can make another template
+// needless. So it goes round until each has been tried since the last drop.
+fn Chooser.drop_needless_templates(edit self) {
+  claim @plan.templates.size <= old @plan.templates.size
+  claim if old @plan.templates.size == 0 { @plan.size == old @plan.size }
 
-// The names that are waiting have first call on the free places, and sampling fills any that are
-// left.
-fn fill_places(
-  records: Records,
-  edit tables: Tables,
-  take start: Plan,
-  max_templates: u8,
-  edit names: Names,
-) -> Plan {
-  proved require start.is_from(records, tables), names.are_in(records)
-  proved require start.templates.size <= max_templates
-  claim result.is_from(records, tables) and result.sharing.is_on == old start.sharing.is_on
-  claim improves_on(result, old start, max_templates) and names.are_in(records)
+  // The oldest are likeliest to go, so starting with them leaves the fewest to try again.
+  var template = 1, kept = 0
+  while kept < @plan.templates.size {
+    invariant @improves_on(old self)
+    decreases (@plan.templates.size, @plan.templates.size - kept)
 
-  plan = add_named_templates(records, edit tables, start, max_templates, edit names)
-  search(records, edit tables, plan, max_templates)
-}
-
-// Tries each waiting name once, in order, until the places are full. Like any other template, one
-// takes a place only if the whole batch gets smaller.
-fn add_named_templates(
-  records: Records,
-  edit tables: Tables,
-  take start: Plan,
-  max_templates: u8,
-  edit names: Names,
-) -> Plan {
-  proved require start.is_from(records, tables), names.are_in(records)
-  proved require start.templates.size <= max_templates
-  claim result.is_from(records, tables) and result.sharing.is_on == old start.sharing.is_on
-  claim improves_on(result, old start, max_templates) and names.are_in(records)
-
-  var plan = start
-  while plan.templates.size < max_templates and names.are_waiting() {
-    // Each template that is added saves a byte, and no drop costs one.
-    invariant improves_on(plan, old start, max_templates)
-    decreases names.sources.size - names.tried
-
-    source = names.sources.key_at(names.tried)
-    names.tried += 1
-    table_count = tables.count()
-    trial = plan.with_template(records, edit tables, source)
-    if trial.size >= plan.size {
-      // Any number of names may not pay, so their tables can't be left to pile up.
-      tables.truncate(table_count)
-    } else if trial.templates.size == max_templates and names.are_waiting() {
-      // Any number may each make one template needless, too. Trying just the likeliest first keeps
-      // each of those from costing a look at them all.
-      displaced = most_displaced(plan, trial) else return trial
-      plan = try_dropping(records, edit tables, trial, displaced) else trial
-    } else {
-      plan = trial
-    }
+    if template > @plan.templates.size { template = 1 }
+    if @try_dropping(u8(template)) { kept = 0 } else { (template, kept) = (template + 1, kept + 1) }
   }
-
-  plan
 }
 
-// Returns the template that lost most records to a new one, for each that it kept. A tie goes to
-// the newest.
+// Tries to drop just the template that the newest is likeliest to have made needless. Any number of
+// names may take the last place in turn, and this keeps each from costing a look at every template.
+fn Chooser.drop_if_displaced(edit self, before: Plan) {
+  proved require before.templates.size <= @plan.templates.size
+
+  if most_displaced(before, @plan) is some(template) { _ = @try_dropping(template) }
+}
+
+// Returns the template that lost most records to a new one, for each that it kept, or none if the
+// new one is the first. A tie goes to the newest.
 fn most_displaced(before: Plan, after: Plan) -> u8? {
   claim if result is some(template) { 1 <= template <= before.templates.size }
 
@@ -194,88 +207,25 @@ fn most_displaced(before: Plan, after: Plan) -> u8? {
     .max_by(template => (F64(lost[template]) / F64(kept[template] + 1), template))
 }
 
-// Adds templates one at a time, and keeps each only if the whole batch gets smaller.
-pub fn search(records: Records, edit tables: Tables, take start: Plan, max_templates: u8) -> Plan {
-  spec added = result.templates.size - old start.templates.size
+// Drops a template if it finds that the batch is no larger without it, and says whether it did.
+fn Chooser.try_dropping(edit self, template: u8) -> Bool {
+  proved require 1 <= template <= @plan.templates.size
+  claim @plan.templates.size == old @plan.templates.size - Int(result)
 
-  proved require start.is_from(records, tables)
-  claim result.is_from(records, tables) and result.sharing.is_on == old start.sharing.is_on
-
-  // Each template saves at least a byte.
-  claim added >= 0 and result.size <= old start.size - added
-  claim added == 0 or result.templates.size <= max_templates
-  claim if added == 0 { result.size == old start.size }
-
-  var plan = start
-  var rng = random.new(0)  // The seed is fixed so that the same records give the same bytes.
-  var rejected = List<Size>(), misses = 0
-  while plan.templates.size < max_templates and misses < max_misses {
-    // The templates so far have each saved at least a byte.
-    invariant plan.size + plan.templates.size <= old start.size + old start.templates.size
-    decreases (plan.size, max_misses - misses)
-
-    misses += 1
-    source = candidates.propose(records, tables, plan, rejected, edit rng) else continue
-    table_count = tables.count()
-    trial = plan.with_template(records, edit tables, source)
-    if trial.size < plan.size {
-      plan = trial
-      misses = 0
-    } else {
-      rejected.push(source)
-      tables.truncate(table_count)
+  var trial = @plan.without_template(@records, edit @tables, template, none)
+  if trial.size > @plan.size
+      and heirs.find(@records, @tables, @plan, template, trial) is some(heir) {
+    trial = @plan.without_template(@records, edit @tables, template, heir)
+    if trial.size > @plan.size and not @plan.sharing.is_on {
+      panic("with sharing off, an heir's price is exact")
     }
   }
 
-  plan
+  is_needless = trial.size <= @plan.size
+  if is_needless { @plan = trial } else { @forget_trials() }
+  is_needless
 }
 
-// Later templates can take most of an earlier one's records. This drops each template that the
-// batch is no larger without. A drop changes which tables exist, which can make another template
-// needless. So it goes round until each has been tried since the last drop.
-pub fn drop_needless_templates(records: Records, edit tables: Tables, take start: Plan) -> Plan {
-  proved require start.is_from(records, tables)
-  claim result.is_from(records, tables) and result.sharing.is_on == old start.sharing.is_on
-  claim result.size <= old start.size and result.templates.size <= old start.templates.size
-  claim if old start.templates.size == 0 { result.size == old start.size }
-
-  // The oldest are likeliest to go, so starting with them leaves the fewest to try again.
-  var plan = start, template = 1, kept = 0
-  while kept < plan.templates.size {
-    decreases (plan.templates.size, plan.templates.size - kept)
-
-    if template > plan.templates.size { template = 1 }
-    if try_dropping(records, edit tables, plan, u8(template)) is some(rest) {
-      (plan, kept) = (rest, 0)
-    } else {
-      (template, kept) = (template + 1, kept + 1)
-    }
-  }
-
-  plan
-}
-
-// Returns a plan that's no larger without the given template, if it finds one.
-fn try_dropping(records: Records, edit tables: Tables, plan: Plan, template: u8) -> Plan? {
-  proved require plan.is_from(records, tables), 1 <= template <= plan.templates.size
-  claim has_grown(old tables, tables)
-  claim if result is some(rest) {
-    rest.is_from(records, tables)
-      and rest.sharing.is_on == plan.sharing.is_on
-      and rest.size <= plan.size
-      and rest.templates.size == plan.templates.size - 1
-  }
-
-  table_count = tables.count()
-  closest = plan.without_template(records, edit tables, template, none)
-  if closest.size <= plan.size { return closest }
-  if heirs.find(records, tables, plan, template, closest) is some(heir) {
-    trial = plan.without_template(records, edit tables, template, heir)
-    if trial.size <= plan.size { return trial }
-    if not plan.sharing.is_on { panic("with sharing off, an heir's price is exact") }
-  }
-
-  // Each refill has the templates tried again, so these tables can't be left to pile up.
-  tables.truncate(table_count)
-  none
-}
+// Forgets the tables that were numbered after the plan was made. Any number of trials may be
+// rejected, so theirs can't be left to pile up.
+fn Chooser.forget_trials(edit self) { @tables.truncate(@plan.table_users.size) }

@@ -19,7 +19,9 @@ test "a template is dropped once later ones have taken its records" {
     plan = trial
   }
 
-  tidied = drop_needless_templates(held, edit tables, plan)
+  var chooser = Chooser { records: held, max_templates: 3, plan, tables }
+  chooser.drop_needless_templates()
+  tidied = chooser.plan
   expect tidied.templates.map(template => template.source) == [1, 2]
   expect tidied.size < plan.size
 
@@ -42,7 +44,10 @@ test "a template that only breaks even is dropped" {
   plain = Plan.plain(held, edit tables)
   plan = plain.with_template(held, edit tables, 0)
   expect plan.size == plain.size - saving
-  expect drop_needless_templates(held, edit tables, plan).templates.size == Int(saving > 0)
+
+  var chooser = Chooser { records: held, max_templates: 1, plan, tables }
+  chooser.drop_needless_templates()
+  expect chooser.plan.templates.size == Int(saving > 0)
 }
 
 // The plain search: in each round, try every record and keep the best.
@@ -77,10 +82,10 @@ test "sampling comes within 10% of trying every record" {
     held.add(borrowed)
   }
 
-  var tables = Tables.new(held.field_count)
-  var plan = Plan.plain(held, edit tables)
-  plan = search(held, edit tables, plan, 16)
-  expect plan.size * 100 <= size_by_trying_all(held, 16) * 110
+  Start { plan, tables } = plain(held, false)
+  var chooser = Chooser { records: held, max_templates: 16, plan, tables }
+  chooser.search()
+  expect chooser.plan.size * 100 <= size_by_trying_all(held, 16) * 110
 }
 
 // The templates are added whether or not they pay, so that records move in all sorts of ways.
