@@ -4,9 +4,10 @@
 import random
 import ./format
 import ./plan { Plan }
+import ./pricing { Gainers, table_price }
 import ./records { Records }
 import ./rows { row_size, row_size_under }
-import ./tables { TableId, Tables }
+import ./tables { Tables }
 
 // This is enough to take every record of a batch of up to 16.
 const min_sample_size = 32
@@ -119,23 +120,20 @@ fn costs_with(
   sample: [Sampled],
   source: Size,
 ) -> List<(Size, Size)> {
-  Gainers { moves, groups, considered } = gainers(records, plan, sample, source)
-  table_size = format.table_size(records.field_count)
-  shares = List.filled_by(groups.size, table => {
-    Group { first, count, stands_for } = groups[table]
-    if tables.find(considered, table) is some(known) {
-      is_own = known == plan.placements[first].row.table
-      if plan.table_users.get(known) is some(users) and users > Int(is_own) { return 0 }
-    }
+  gainers = gainers_in(records, plan, sample, source)
+  tallies = tally(sample, gainers)
+  shares = List.filled_by(tallies.size, group => {
+    Tally { first, count, stands_for } = tallies[group]
 
-    if count == 1 {
-      table_size
-    } else {
-      table_size / (stands_for.to_int() else panic("it's a count"))
-    }
+    // A table that only the member uses is part of its cost now, so keeping it isn't free.
+    price = table_price(tables, gainers.groups, group, table => {
+      plan.user_count(table) > Int(table == plan.placements[first].row.table)
+    })
+
+    if count == 1 { price } else { price / (stands_for.to_int() else panic("it's a count")) }
   })
 
-  moves.map(move => (move.member, move.size + shares[move.group]))
+  gainers.moves.map(move => (move.index, move.row_size + shares[move.group]))
 }
 
 // Where flags vary, records share a table only if their template differs from them in every flag,
@@ -146,32 +144,34 @@ fn stand_in(records: Records, plan: Plan, source: Size) -> Size? {
 
   var rng = random.new(source)
   sample = draw_sample(records, plan, stand_in_scale, edit rng)
-  gainers(records, plan, sample, source).groups.max_by(group => group.count)?.first
+  tally(sample, gainers_in(records, plan, sample, source)).max_by(group => group.count)?.first
 }
 
-// The members of a sample that could gain from a new template. `considered` has each group's table.
-type Gainers { moves: List<Move>, groups: List<Group>, considered: Tables }
-
-// The row that a member would have.
-type Move { member: Size, size: Size, group: TableId }
-
-// Members that would share a table. `first` is the record of one of them.
-type Group { first: Size, count: Size = 0, stands_for: F64 = 0.0 }
-
-fn gainers(records: Records, plan: Plan, sample: [Sampled], source: Size) -> Gainers {
+// Returns the members that could gain from a template made from the source.
+fn gainers_in(records: Records, plan: Plan, sample: [Sampled], source: Size) -> Gainers {
   base = records.cells_of(source)
-  var moves = List<Move>(), groups = List<Group>(), considered = Tables.new(records.field_count)
-  for member, sampled in sample {
-    cells = records.cells_of(sampled.record)
-    size = row_size_under(sampled.cost, cells, base, plan.sharing) else continue
-    group = considered.id_for(cells, base)
-    if group == groups.size { groups.push(Group { first: sampled.record }) }
-    groups[group].count += 1
-    groups[group].stands_for += sampled.stands_for
-    moves.push(Move { member, size, group })
+  var gainers = Gainers.new(records.field_count)
+  for index, member in sample {
+    gainers.consider(index, member.cost, records.cells_of(member.record), base, plan.sharing)
   }
 
-  Gainers { moves, groups, considered }
+  gainers
+}
+
+// The members of one group. `first` is the record of one of them.
+type Tally { first: Size, count: Size = 0, stands_for: F64 = 0.0 }
+
+// Returns a tally for each group. Groups are numbered in the order of their first moves.
+fn tally(sample: [Sampled], gainers: Gainers) -> List<Tally> {
+  var tallies = List<Tally>()
+  for move in gainers.moves {
+    member = sample[move.index]
+    if move.group == tallies.size { tallies.push(Tally { first: member.record }) }
+    tallies[move.group].count += 1
+    tallies[move.group].stands_for += member.stands_for
+  }
+
+  tallies
 }
 
 // Every pair in the sample is compared, so a square root keeps that to about the work of one trial.
@@ -192,7 +192,7 @@ fn draw_sample(records: Records, plan: Plan, scale: Size, edit rng: random.Rng) 
     row = placement.row
     chance = min(1.0, chance_per_record + chance_per_byte * F64(row.size))
     if rng.chance(chance) {
-      cost = row.size + Int(plan.table_users[row.table] == 1) * table_size
+      cost = plan.cost_of(row, table_size)
       sample.push(Sampled { record, size: row.size, cost, stands_for: 1.0 / chance })
     }
   }

@@ -4,6 +4,7 @@
 
 import ./format
 import ./plan { Plan, base_of }
+import ./pricing { table_price }
 import ./records { Cell, Records }
 import ./rows { row_size }
 import ./sharing { Sharing }
@@ -51,14 +52,15 @@ fn fits_in(
   other_users: [u32],
 ) -> Bool {
   var cost = orphans.sum(record => Int(row_size(records.cells_of(record), base, sharing)))
-  var considered = Tables.new(records.field_count)
+  var groups = Tables.new(records.field_count)
   for record in orphans {
     if cost > budget { return false }
-    counted = considered.count()
-    table = considered.id_for(records.cells_of(record), base)
-    if table < counted { continue }
-    is_in_use = tables.find(considered, table) is some(known) and other_users[known] > 0
-    if not is_in_use { cost += format.table_size(records.field_count) }
+    counted = groups.count()
+    group = groups.id_for(records.cells_of(record), base)
+    if group < counted { continue }
+
+    // All the orphans move, so a table is only in use if some other row has it.
+    cost += table_price(tables, groups, group, table => other_users[table] > 0)
   }
 
   cost <= budget

@@ -4,10 +4,9 @@ part plan_groups, plan_sharing
 
 import ./format
 import ./layout
+import ./pricing { Gainers, table_price }
 import ./records { Cell, Records }
-import ./rows {
-  count_row, least_row_size, row_size, row_size_under, size_of, stored_cells, stored_size, uses_in,
-}
+import ./rows { count_row, least_row_size, row_size, size_of, stored_cells, stored_size, uses_in }
 import ./sharing { Sharing }
 import ./tables { FieldSet, TableId, Tables, are_distinct, differences }
 import ./uses as counting { are_counted, marked_uses, total_size, total_uses }
@@ -235,42 +234,44 @@ pub fn Plan.with_template(self, records: Records, edit tables: Tables, source: S
   claim result.templates.size == @templates.size + 1 and result.sharing.is_on == @sharing.is_on
   claim result.is_from(records, tables) and has_grown(old tables, tables)
 
-  base = records.cells_of(source)
   template = Template { source, row: place(records, edit tables, @sharing, [], source, 0).row }
-  var considered = Tables.new(records.field_count)
-  moves = @possible_moves(records, edit considered, base)
-
-  // Records that would share a table move together, and only if they save more than it costs.
-  // Each is credited with its share of the table that it leaves.
-  table_size = format.table_size(records.field_count)
-  var savings = List.filled_by(considered.count(), table => {
-    known = tables.find(considered, table) else return -table_size
-    if @uses_table(known) or known == template.row.table { 0 } else { -table_size }
-  })
-
-  for (record, row) in moves {
-    current = @placements[record].row
-    savings[row.table] += current.size - row.size + table_size / @table_users[current.table]
-  }
-
-  templates = @templates + [template]
+  var gainers = @gainers(records, source)
+  savings = @likely_savings(tables, gainers, template)
   table_count = tables.count()
-  var placements = copy @placements
-  for (record, row) in moves {
-    if savings[row.table] > 0 {
-      table = tables.adopt(considered, row.table)
-      placements[record] = Placement { template: u8(templates.size), row: Row { ..row, table } }
-    }
-  }
-
-  trial = @revised(records, tables, templates, placements)
+  trial = @with_groups(records, edit tables, template, gainers, savings)
   if trial.size < @size { return trial }
 
   // A table is only saved if all its users leave, so one group may pay where those together don't.
-  is_moving =
-    @paying_group(records, edit tables, edit considered, template, moves) else return trial
-  tables.truncate(table_count)  // Or each such trial would leave its tables behind.
+  is_moving = @paying_group(records, edit tables, edit gainers, template) else return trial
+
+  // The caller never sees the first trial, so its tables have to be forgotten here.
+  tables.truncate(table_count)
   @with_users(records, edit tables, template, is_moving)
+}
+
+// Returns this plan with a new template, which the gainers use if their group has a saving.
+fn Plan.with_groups(
+  self,
+  records: Records,
+  edit tables: Tables,
+  template: Template,
+  gainers: Gainers,
+  savings: [Int],
+) -> Plan {
+  proved require @is_from(records, tables), moves_fit(records, @sharing, gainers, template.source)
+  proved require templates_fit(records, tables.field_sets, @sharing, @templates + [template])
+  claim result.templates.size == @templates.size + 1 and result.sharing.is_on == @sharing.is_on
+  claim result.is_from(records, tables) and has_grown(old tables, tables)
+
+  templates = @templates + [template]
+  var placements = copy @placements
+  for move in gainers.moves {
+    if savings[move.group] <= 0 { continue }
+    row = Row { size: move.row_size, table: tables.adopt(gainers.groups, move.group) }
+    placements[move.index] = Placement { template: u8(templates.size), row }
+  }
+
+  @revised(records, tables, templates, placements)
 }
 
 // Returns this plan with a new template, which just the marked records use.
@@ -294,33 +295,6 @@ fn Plan.with_users(
   }
 
   @revised(records, tables, templates, placements)
-}
-
-// Returns the records that could gain from a new base, each with the row that it would have.
-fn Plan.possible_moves(
-  self,
-  records: Records,
-  edit tables: Tables,
-  base: [Cell],
-) -> List<(Size, Row)> {
-  proved require @placements.size == records.count
-  claim every (record, row) in result {
-    row.fits(tables.field_sets, @sharing, records.cells_at(record), base)
-  }
-
-  claim has_grown(old tables, tables)
-
-  table_size = format.table_size(records.field_count)
-  var moves = List<(Size, Row)>()
-  for record, placement in @placements {
-    has_own_table = @table_users[placement.row.table] == 1
-    cells = records.cells_of(record)
-    limit = placement.row.size + Int(has_own_table) * table_size
-    size = row_size_under(limit, cells, base, @sharing) else continue
-    moves.push((record, Row { size, table: tables.id_for(cells, base) }))
-  }
-
-  moves
 }
 
 // Returns this plan without the given template. Its records all go to the heir, which is numbered
@@ -396,8 +370,11 @@ fn place(
 }
 
 // A table that was numbered after this plan was made has no users in it.
-fn Plan.uses_table(self, table: Size) -> Bool {
-  table < @table_users.size and @table_users[table] > 0
+pub fn Plan.user_count(self, table: Size) -> u32 { @table_users.get(table) else 0 }
+
+// Returns what one of this plan's rows costs: its size, and its table's if no other row uses that.
+pub inline fn Plan.cost_of(self, row: Row, table_size: Size) -> Size {
+  row.size + Int(@table_users[row.table] == 1) * table_size
 }
 
 // Returns the cells that a record with the given template inherits.

@@ -1,36 +1,79 @@
-// Prices a new template with just its source and one group on it. A group is the records that
-// differ from the template in the same fields, and so would share a table. The prices are exact
-// with sharing off. With it on they're estimates, because a move may change which values are
-// shared.
+// Decides which records to give a new template, by two prices. `likely_savings` is quick, and hopes
+// that all the groups which gain will move. `paying_group` is for when that doesn't pay. It moves
+// just the template's source and one group, and is exact with sharing off. With it on, both are
+// estimates, because a move may change which values are shared.
 
 part of plan
+
+// Each move has the row that its record would have on a template made from the source.
+spec fn moves_fit(records: Records, sharing: Sharing, gainers: Gainers, source: Int) -> Bool {
+  base = records.cells_at(source)
+  every move in gainers.moves {
+    row = Row { size: move.row_size, table: move.group }
+    row.fits(gainers.groups.field_sets, sharing, records.cells_at(move.index), base)
+  }
+}
+
+// Returns all the records that could gain from a template made from the source.
+fn Plan.gainers(self, records: Records, source: Size) -> Gainers {
+  proved require @placements.size == records.count, source < records.count
+  claim moves_fit(records, @sharing, result, source)
+
+  base = records.cells_of(source)
+  table_size = format.table_size(records.field_count)
+  var gainers = Gainers.new(records.field_count)
+  for record, placement in @placements {
+    cost = @cost_of(placement.row, table_size)
+    gainers.consider(record, cost, records.cells_of(record), base, @sharing)
+  }
+
+  gainers
+}
+
+// Returns what each group seems to save. A table that's in use now is taken to stay, and yet each
+// record is credited with its share of the one that it leaves.
+fn Plan.likely_savings(self, tables: Tables, gainers: Gainers, template: Template) -> List<Int> {
+  var savings = List.filled_by(gainers.groups.count(), group => {
+    -table_price(tables, gainers.groups, group, table => {
+      @user_count(table) > 0 or table == template.row.table
+    })
+  })
+
+  table_size = format.table_size(tables.field_count)
+  for move in gainers.moves {
+    current = @placements[move.index].row
+    savings[move.group] += current.size - move.row_size + table_size / @table_users[current.table]
+  }
+
+  savings
+}
 
 // What would become of a table. If its users are all in one group, it goes when that group moves,
 // which saves its bytes, less any by which their rows grow.
 type Fate = unused | stays | goes_with(TableId, Int)
 
 // Says for each record whether to move it, if any group makes the batch smaller. A member that
-// would save nothing is left where it is. `considered` numbers the groups of the possible `moves`.
+// would save nothing is left where it is.
 fn Plan.paying_group(
   self,
   records: Records,
   edit tables: Tables,
-  edit considered: Tables,
+  edit gainers: Gainers,
   template: Template,
-  moves: [(Size, Row)],
 ) -> List<Bool>? {
   claim has_grown(old tables, tables)
 
   table_size = format.table_size(records.field_count)
-  fates = @table_fates(records, edit tables, edit considered, template)
-  var savings = List.filled_by(considered.count(), group => {
-    known = tables.find(considered, group) else return -table_size
-    if fates[known] is :unused { -table_size } else { 0 }
+  fates = @table_fates(records, edit tables, edit gainers.groups, template)
+
+  // Here a table is in use if it still would be once the source has moved.
+  var savings = List.filled_by(gainers.groups.count(), group => {
+    -table_price(tables, gainers.groups, group, table => fates[table] is not :unused)
   })
 
-  for (record, row) in moves {
-    if record == template.source { continue }
-    savings[row.table] += max(@placements[record].row.size - row.size, 0)
+  for move in gainers.moves {
+    if move.index == template.source { continue }
+    savings[move.group] += max(@placements[move.index].row.size - move.row_size, 0)
   }
 
   for fate in fates {
@@ -48,8 +91,10 @@ fn Plan.paying_group(
     fates[placement.row.table] is :goes_with(group, _) and group == best
   })
 
-  for (record, row) in moves {
-    if row.table == best and row.size < @placements[record].row.size { is_moving[record] = true }
+  for move in gainers.moves {
+    if move.group == best and move.row_size < @placements[move.index].row.size {
+      is_moving[move.index] = true
+    }
   }
 
   is_moving[template.source] = true
@@ -62,7 +107,7 @@ fn Plan.table_fates(
   self,
   records: Records,
   edit tables: Tables,
-  edit considered: Tables,
+  edit groups: Tables,
   template: Template,
 ) -> List<Fate> {
   claim has_grown(old tables, tables)
@@ -78,8 +123,8 @@ fn Plan.table_fates(
     Row { size, table } = placement.row
     if record == template.source or fates[table] is :stays { continue }
     cells = records.cells_of(record)
-    group = considered.id_for(cells, base)
-    keeps_table = tables.find(considered, group) == Int(table)
+    group = groups.id_for(cells, base)
+    keeps_table = tables.find(groups, group) == Int(table)
     var saving = match fates[table] {
       :unused if not keeps_table => table_size
       :goes_with(other, so_far) if other == group => so_far

@@ -23,7 +23,7 @@ pub spec fn differences(cells: [Cell], base: [Cell]) -> FieldSet {
 }
 
 pub type Tables {
-  field_count: u16,
+  pub readonly field_count: u16,
   ids: Map<List<u8>, ()>,  // Each key has a bit for each field, and its position is its id.
   scratch: List<u8>,
   pub readonly field_sets: ProofOnly<List<FieldSet>>,  // By TableId.
