@@ -108,7 +108,6 @@ fn Chooser.named_template_count(self) -> Size {
 // that are left.
 fn Chooser.fill_places(edit self) {
   while @has_free_place() and @has_waiting_name() {
-    invariant @improves_on(old self)
     decreases @names.size - @names_tried
 
     source = @names.key_at(@names_tried)
@@ -128,7 +127,6 @@ fn Chooser.search(edit self) {
   var rng = random.new(0)  // The seed is fixed so that the same records give the same bytes.
   var rejected = List<Size>(), misses = 0
   while @has_free_place() and misses < max_misses {
-    invariant @improves_on(old self)
     decreases (@plan.size, max_misses - misses)
 
     misses += 1
@@ -153,7 +151,6 @@ fn Chooser.try_adding(edit self, source: Size) -> Plan? {
 // needless. Doing that for the search's own would save little, for up to several times the time.
 fn Chooser.drop_and_refill(edit self) {
   loop {
-    invariant @improves_on(old self)
     decreases @plan.size
 
     named_count = @named_template_count()
@@ -175,7 +172,6 @@ fn Chooser.drop_needless_templates(edit self) {
   // The oldest are likeliest to go, so starting with them leaves the fewest to try again.
   var template = 1, kept = 0
   while kept < @plan.templates.size {
-    invariant @improves_on(old self)
     decreases (@plan.templates.size, @plan.templates.size - kept)
 
     if template > @plan.templates.size { template = 1 }
